@@ -1,0 +1,23 @@
+# Notes
+
+## Open questions
+SPEC.md is a brief, and leaves these open. Each has the answer that the program uses.
+
+- **What is "the first difference"?** The first step that isn't the same under all three
+  disciplines. That's usually the first signal that finds a sleeper. It's reported apart from the
+  point where an assumption stops being true, which may come later or never.
+- **When does an assumption stop being true?** At the first step, from the signal up to the moment
+  the woken task runs, after which its condition is false. That counts even if the condition is true
+  again by the time the task runs, and the report says which happened.
+- **Who runs when several tasks could?** There's one fixed schedule, first come first served. A run
+  without trouble doesn't show that another schedule would have none.
+
+## Rules that must always hold
+1. At most one task is active inside the monitor, and only that task changes a counter.
+2. No task is lost or duplicated. Each is inside, in exactly one queue, or finished.
+3. With immediate handoff, the awakened task runs next, and sees exactly the values that the
+   signaler left.
+4. With automatic rechecking, a task resumes only when its condition is true.
+5. With automatic rechecking, no eligible waiter is overlooked when the monitor falls free, though
+   only the conditions that read a changed counter are rechecked.
+6. What's reported as first is first: no earlier step differs, and no assumption broke earlier.
