@@ -1,0 +1,63 @@
+import ./expression { Sum }
+
+const ann = 0
+const bob = 1
+const cy = 2
+
+// Condition n is that counter n is positive.
+fn three_tasks(discipline: Discipline) -> Monitor {
+  tests = List<Test>.filled_by(2, counter => :compare(Sum { added: [counter] }, :greater, Sum {}))
+  Monitor(discipline, 3, [0, 0], tests)
+}
+
+fn Monitor.enter_and_sleep(edit self, task: Task, condition: Condition) {
+  expect @dispatch() == Turn { task, reason: :entering }
+  expect not @check(condition)
+  @sleep(condition)
+}
+
+// Leaves for good, and returns the next turn.
+fn Monitor.finish(edit self) -> Turn? {
+  @leave(comes_back: false)
+  @dispatch()
+}
+
+// Ann is asleep on condition 0, Bob is active and has made it true, and Cy hasn't entered yet.
+fn about_to_signal(discipline: Discipline) -> Monitor {
+  var monitor = three_tasks(discipline)
+  monitor.enter_and_sleep(ann, 0)
+  expect monitor.dispatch() == Turn { task: bob, reason: :entering }
+  monitor.set(0, 1)
+  monitor
+}
+
+test "handoff runs the sleeper, then the signaler, then the newcomer" {
+  var monitor = about_to_signal(:handoff)
+  expect monitor.signal(0) == :handed_to(ann)
+  expect monitor.dispatch() == Turn { task: ann, reason: :woken(0) }
+  expect monitor.finish() == Turn { task: bob, reason: :returning }
+  expect monitor.finish() == Turn { task: cy, reason: :entering }
+  expect monitor.finish() is none
+}
+
+test "signal-and-continue runs the signaler, then the newcomer, then the sleeper" {
+  var monitor = about_to_signal(:signal_and_continue)
+  expect monitor.signal(0) == :readied(ann)
+  expect monitor.owner == :active(bob)
+  expect monitor.finish() == Turn { task: cy, reason: :entering }
+  expect monitor.finish() == Turn { task: ann, reason: :woken(0) }
+  expect monitor.finish() is none
+}
+
+test "a signal that finds no sleeper does nothing" {
+  var monitor = about_to_signal(each(Discipline.all))
+  expect monitor.signal(1) == :nobody
+  expect monitor.owner == :active(bob)
+}
+
+test "a task that comes back goes behind the others" {
+  var monitor = three_tasks(each(Discipline.all))
+  _ = monitor.dispatch()
+  monitor.leave(comes_back: true)
+  expect monitor.entry.map(turn => turn.task) == [bob, cy, ann]
+}
