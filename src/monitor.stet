@@ -9,6 +9,7 @@ pub type Task = Size
 pub table Discipline  | title: Str {
   handoff             | "handoff"
   signal_and_continue | "continue"
+  automatic           | "automatic"
 }
 
 // Why a task gets the monitor. One that's `returning` had lent it to a task that it signaled.
@@ -22,7 +23,7 @@ pub type Owner = free | handed(Turn) | active(Task)
 // Tickets are given out in order, so the sleeper with the lowest has waited longest.
 pub data Sleeper { task: Task, ticket: Int }
 
-pub type Signaled = nobody | handed_to(Task) | readied(Task)
+pub type Signaled = nobody | handed_to(Task) | readied(Task) | ignored
 
 pub type Monitor {
   pub readonly discipline: Discipline,
@@ -44,6 +45,10 @@ pub type Monitor {
         + @sleepers.sum(queue => queue.items().count(sleeper => sleeper.task == task))
         + @finished.count(done => done == task)
       == Int(task < @task_count)
+  }
+  // Under automatic rechecking, no signal can line a task up for the monitor.
+  claim if @discipline is :automatic {
+    @owner is not :handed(_) and every turn in @entry.items() { turn.reason is :entering }
   }
 
 spec fn is_owner(owner: Owner, task: Task) -> Bool {
@@ -90,12 +95,31 @@ pub fn Monitor.dispatch(edit self) -> Turn? {
   claim if old @owner is :handed(turn) { result == turn }
   claim @counters.values == old @counters.values
 
-  if @owner is :handed(turn) {
-    @owner = :active(turn.task)
-    return turn
+  // Under automatic rechecking, a task is only woken if its condition is true.
+  claim if @discipline is :automatic and result is some(turn) and turn.reason is :woken(condition) {
+    condition < @counters.tests.size and is_true(@counters.tests[condition], @counters.values)
   }
 
-  turn = if @urgent.pop_front() is some(task) {
+  // And if any sleeper's condition is true, the monitor goes to a sleeper that's at least as old as
+  // the first in that queue.
+  claim every condition in 0..@sleepers.size {
+    if @discipline is :automatic
+        and (old @sleepers)[condition].items().first() is some(eligible)
+        and is_true(@counters.tests[condition], @counters.values) {
+      result is some(turn)
+        and turn.reason is :woken(chosen)
+        and chosen < @sleepers.size
+        and (old @sleepers)[chosen].items().first() is some(first)
+        and first.task == turn.task
+        and first.ticket <= eligible.ticket
+    }
+  }
+
+  turn = if @owner is :handed(handed) {
+    handed
+  } else if @discipline is :automatic and recheck(edit @counters, @sleepers) is some(condition) {
+    wake_first(edit @sleepers, condition)
+  } else if @urgent.pop_front() is some(task) {
     Turn { task, reason: :returning }
   } else {
     try @entry.pop_front()
@@ -103,6 +127,41 @@ pub fn Monitor.dispatch(edit self) -> Turn? {
 
   @owner = :active(turn.task)
   turn
+}
+
+// Rechecks the conditions that have sleepers. Of those that are true, returns the one whose first
+// sleeper has waited longest.
+fn recheck(edit counters: Counters, sleepers: [Deque<Sleeper>]) -> Condition? {
+  require sleepers.size == counters.tests.size
+  claim counters.values == old counters.values, counters.tests == old counters.tests
+  claim if result is some(chosen) {
+    chosen < sleepers.size
+      and sleepers[chosen].size > 0
+      and is_true(counters.tests[chosen], counters.values)
+  }
+
+  claim every condition, queue in sleepers {
+    if queue.size > 0 and is_true(counters.tests[condition], counters.values) {
+      result is some(chosen) and sleepers[chosen][0].ticket <= queue[0].ticket
+    }
+  }
+
+  counters.refresh(condition => not sleepers[condition].is_empty())
+  var oldest: Condition? = none
+  for condition, queue in sleepers {
+    invariant if oldest is some(chosen) { chosen < condition and counters.answers[chosen] == true }
+    invariant every earlier in 0..condition {
+      if counters.answers[earlier] == true {
+        oldest is some(chosen) and sleepers[chosen][0].ticket <= sleepers[earlier][0].ticket
+      }
+    }
+
+    if counters.answers[condition] != true { continue }
+    if oldest is some(chosen) and sleepers[chosen][0].ticket <= queue[0].ticket { continue }
+    oldest = condition
+  }
+
+  oldest
 }
 
 pub fn Monitor.set(edit self, counter: Counter, value: Int) {
@@ -126,6 +185,7 @@ pub fn Monitor.sleep(edit self, condition: Condition) {
 }
 
 // Wakes the task that has slept longest on the condition, whether or not the condition is true.
+// Automatic rechecking has no use for signals, and ignores them.
 pub fn Monitor.signal(edit self, condition: Condition) -> Signaled {
   claim @counters.values == old @counters.values
 
@@ -141,19 +201,27 @@ pub fn Monitor.signal(edit self, condition: Condition) -> Signaled {
   }
 
   signaler = @active_task()
-  sleeper = @sleepers[condition].pop_front() else return :nobody
-  turn = Turn { task: sleeper.task, reason: :woken(condition) }
+  if @sleepers[condition].is_empty() { return :nobody }
+
   match @discipline {
     :handoff => {
+      turn = wake_first(edit @sleepers, condition)
       @urgent.push_back(signaler)
       @owner = :handed(turn)
       :handed_to(turn.task)
     }
     :signal_and_continue => {
+      turn = wake_first(edit @sleepers, condition)
       @entry.push_back(turn)
       :readied(turn.task)
     }
+    :automatic => :ignored
   }
+}
+
+fn wake_first(edit sleepers: List<Deque<Sleeper>>, condition: Condition) -> Turn {
+  sleeper = sleepers[condition].pop_front() else panic("only a queue with a sleeper is woken")
+  Turn { task: sleeper.task, reason: :woken(condition) }
 }
 
 // Frees the monitor. A task that `comes_back` goes straight to the back of the entry queue.

@@ -61,3 +61,31 @@ test "a task that comes back goes behind the others" {
   monitor.leave(comes_back: true)
   expect monitor.entry.map(turn => turn.task) == [bob, cy, ann]
 }
+
+test "automatic rechecking ignores a signal, and runs the sleeper ahead of the newcomer" {
+  var monitor = about_to_signal(:automatic)
+  expect monitor.signal(0) == :ignored
+  expect monitor.finish() == Turn { task: ann, reason: :woken(0) }
+  expect monitor.finish() == Turn { task: cy, reason: :entering }
+}
+
+test "automatic rechecking leaves a task asleep if its condition was only true for a while" {
+  var monitor = about_to_signal(:automatic)
+  monitor.set(0, 0)
+  expect monitor.finish() == Turn { task: cy, reason: :entering }
+  expect monitor.finish() is none
+}
+
+test "when two conditions come true at once, both sleepers run, the older first" {
+  var monitor = three_tasks(:automatic)
+  monitor.enter_and_sleep(ann, 1)
+  monitor.enter_and_sleep(bob, 0)
+  _ = monitor.dispatch()
+  monitor.set(0, 1)
+  monitor.set(1, 1)
+  expect monitor.finish() == Turn { task: ann, reason: :woken(1) }
+
+  // Ann changes nothing, so the mask is empty. Bob is found by the answer from last time.
+  expect monitor.finish() == Turn { task: bob, reason: :woken(0) }
+  expect monitor.counters.rechecks_made == 2
+}
