@@ -1,0 +1,48 @@
+fn operations(body: Str) -> List<Operation> {
+  program = compile("counter a = 0 counter b = 0 condition c: a > 0 task t \{ {body} }")
+  program.code.map(instruction => instruction.operation)
+}
+
+fn complaint(text: Str) -> Text {
+  _ = compile(text) catch e { return "{e.line}:{e.column}: {e.message}" }
+  "none"
+}
+
+test "declarations keep their order, and instructions their lines" {
+  program =
+    compile("counter a = -2\ncounter b = 7\ntask x, y \{\nenter \{\n}\n}\ntask z \{ enter \{} }")
+  expect program.counter_names == ["a", "b"] and program.initial_values == [-2, 7]
+  expect program.task_names == ["x", "y", "z"] and program.starts == [0, 0, 3]
+  expect program.code.map(instruction => instruction.line) == [4, 5, 6, 7, 7, 7]
+}
+
+test "subtracting a sum flips each of its signs" {
+  expect operations("enter \{ a -= b - 2 }")[1]
+    == :assign(0, Sum { constant: 2, added: [0], subtracted: [1] })
+}
+
+test "an if jumps over the part that it doesn't take" {
+  expect operations("enter \{ if a > 0 \{ signal c } else \{ wait until c } }")[..]
+    is [:enter, :branch(_, 4), :signal(0), :jump(5), :wait(0, :until), :leave, :stop]
+}
+
+test "a repeat that does nothing is dropped" {
+  expect operations("repeat 2 \{ enter \{ repeat 0 \{ a = 1 }; repeat 9 \{ repeat 9 \{} } } }")
+    == [:begin_repeat(2), :enter, :leave, :end_repeat(1), :stop]
+}
+
+test "mistakes are reported where they are" {
+  expect complaint("") == "1:1: there are no tasks"
+  expect complaint("monitor m") == "1:1: expected `counter`, `condition` or `task`"
+  expect complaint("counter a = 0\ntask a") == "2:6: `a` is already the name of a counter"
+  expect complaint("task t \{}") == "1:6: this task never enters the monitor"
+  expect complaint("task t \{\n enter \{}") == "1:8: this `\{` is never closed"
+  expect complaint("task t \{ enter \{ enter") == "1:18: the task is already inside the monitor"
+  expect complaint("task t \{ repeat -1") == "1:17: expected a number"
+  expect complaint("counter a = 0 task t \{ enter \{ a++") == "1:33: expected `=`, `+=` or `-=`"
+  expect complaint("counter a = 0 task t \{ a = 1 }")
+    == "1:24: expected `enter` or `repeat`, since the task is outside the monitor"
+  expect complaint("task t \{ enter \{ wait c")
+    == "1:23: expected `unless`, to test once, or `until`, to test again after waking"
+  expect complaint("task t \{" + "repeat 1 \{".repeat(2000)).ends_with("nested more than 1000 deep")
+}
