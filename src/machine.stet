@@ -1,0 +1,223 @@
+// Runs a program's tasks through a monitor, one step at a time.
+import ./counters { Condition }
+import ./expression { Counter, is_true }
+import ./monitor { Discipline, Monitor, Signaled, Task, Turn }
+import ./program { Address, Operation, Program }
+
+// What a woken task found. If its condition was false, it either `ran_on` or `slept_again`.
+pub type Awakening = held | ran_on | slept_again
+
+pub type Action =
+  | entered
+  | returned
+  | woke(Condition, Awakening)
+  | assigned(Counter, value: Int)
+  | branched(answer: Bool)
+  | passed(Condition)
+  | slept(Condition)
+  | signaled(Condition, Signaled)
+  | left
+
+// Steps are counted from 1.
+pub data Event { step: Int, task: Task, line: Int, action: Action }
+
+// An assignment's result didn't fit in a counter.
+pub data Overflow { discipline: Discipline, step: Int, line: Int, counter: Counter }
+
+// A task's saved registers.
+data Context {
+  at: Address,  // A sleeping task stays at its `wait`, and one that's outside at its `enter`.
+  last_line: Int = 0,
+  rounds_left: List<Int> = [],  // There's one for each `repeat` that the task is in.
+  broadcast_end: Int? = none,   // A broadcast that's under way wakes the tickets below this.
+}
+
+pub type Machine {
+  program: read Program,
+  pub readonly monitor: Monitor,
+  contexts: List<Context>,
+  pub readonly steps: Int = 0,
+}
+
+pub fn Machine.new(program: Program, discipline: Discipline) -> Machine {
+  var contexts = program.starts.map(start => Context { at: start })
+  for edit context in contexts { context.go_to(program, context.at) }
+  monitor = Monitor(discipline, contexts.size, program.initial_values, program.tests)
+  Machine { program, monitor, contexts }
+}
+
+// Takes the next step, or returns none if no task can run.
+pub fn Machine.step(edit self) -> Event? {
+  // While a task is active, no other takes a step. While none is, no counter changes.
+  claim if old @monitor.owner is :active(task) {
+    if succeeds { result is some(event) and event.task == task }
+  } else {
+    @monitor.counters.values == old @monitor.counters.values
+  }
+
+  // A signal that hands the monitor over changes no counter, and the next step is the sleeper's.
+  claim if succeeds
+      and result is some(event)
+      and event.action is :signaled(condition, :handed_to(task)) {
+    @monitor.owner == :handed(Turn { task, reason: :woken(condition) })
+      and @monitor.counters.values == old @monitor.counters.values
+  }
+
+  claim if old @monitor.owner is :handed(turn) and turn.reason is :woken(condition) {
+    succeeds
+      and result is some(event)
+      and event.task == turn.task
+      and event.action is :woke(found, _)
+      and found == condition
+  }
+
+  // A wakeup is called true exactly when it is, and under automatic rechecking it always is.
+  claim if succeeds and result is some(event) and event.action is :woke(condition, awakening) {
+    condition < @monitor.counters.tests.size
+      and (awakening is :held)
+        == is_true(@monitor.counters.tests[condition], @monitor.counters.values)
+      and (awakening is :held or @monitor.discipline is not :automatic)
+  }
+
+  // Under automatic rechecking, a free monitor goes to a sleeper if any sleeper's condition is
+  // true.
+  claim every condition, queue in old @monitor.sleepers {
+    if old @monitor.discipline is :automatic
+        and old @monitor.owner is :free
+        and queue.size > 0
+        and is_true((old @monitor.counters.tests)[condition], old @monitor.counters.values) {
+      succeeds and result is some(event) and event.action is :woke(_, :held)
+    }
+  }
+
+  if @monitor.owner is :active(task) {
+    line = @program.code[@contexts[task].at].line
+    action = @execute(task)
+    return @record(task, line, action)
+  }
+
+  turn = try @monitor.dispatch()
+  context = @contexts[turn.task]
+  line = if turn.reason is :returning { context.last_line } else { @program.code[context.at].line }
+  action = @begin(turn)
+  @record(turn.task, line, action)
+}
+
+fn Machine.record(edit self, task: Task, line: Int, action: Action) -> Event {
+  @steps += 1
+  @contexts[task].last_line = line
+  Event { step: @steps, task, line, action }
+}
+
+// Takes the first step of a task that has just been given the monitor.
+fn Machine.begin(edit self, turn: Turn) -> Action {
+  program = @program
+  edit context = @contexts[turn.task]
+  match turn.reason {
+    :returning => :returned
+    :entering => {
+      context.advance(program)
+      :entered
+    }
+    :woken(condition) => {
+      holds = @monitor.check(condition)
+      if not holds and context.operation(program) is :wait(_, :until) {
+        @monitor.sleep(condition)
+        return :woke(condition, :slept_again)
+      }
+
+      context.advance(program)
+      :woke(condition, if holds { :held } else { :ran_on })
+    }
+  }
+}
+
+// Runs the active task's next instruction.
+fn Machine.execute(edit self, task: Task) -> Action {
+  proved require @monitor.owner == :active(task)
+
+  program = @program
+  edit context = @contexts[task]
+  match context.operation(program) {
+    :assign(counter, sum) => {
+      value = Int.of(sum.evaluate(@monitor.counters.values)) else fail Overflow {
+        discipline: @monitor.discipline,
+        step: @steps + 1,
+        line: program.code[context.at].line,
+        counter,
+      }
+
+      @monitor.set(counter, value)
+      context.advance(program)
+      :assigned(counter, value)
+    }
+    :branch(formula, otherwise) => {
+      answer = formula.evaluate(@monitor.counters.values)
+      context.go_to(program, if answer { context.at + 1 } else { otherwise })
+      :branched(answer)
+    }
+    :wait(condition, _) => {
+      if not @monitor.check(condition) {
+        @monitor.sleep(condition)
+        return :slept(condition)
+      }
+
+      context.advance(program)
+      :passed(condition)
+    }
+    :signal(condition) => {
+      context.advance(program)
+      :signaled(condition, @monitor.signal(condition))
+    }
+    :broadcast(condition) => {
+      // It takes a step for each signal, and only wakes those who were asleep when it began.
+      end = context.broadcast_end else @monitor.next_ticket
+      outcome: Signaled = if has_sleeper_before(@monitor, condition, end) {
+        @monitor.signal(condition)
+      } else {
+        :nobody
+      }
+
+      has_more = outcome is not :ignored and has_sleeper_before(@monitor, condition, end)
+      context.broadcast_end = if has_more { end } else { none }
+      if not has_more { context.advance(program) }
+      :signaled(condition, outcome)
+    }
+    :leave => {
+      context.advance(program)
+      @monitor.leave(comes_back: context.operation(program) is :enter)
+      :left
+    }
+    :enter | :jump(_) | :begin_repeat(_) | :end_repeat(_) | :stop => {
+      panic("an active task is at a step inside an `enter` block")
+    }
+  }
+}
+
+fn has_sleeper_before(monitor: Monitor, condition: Condition, ticket: Int) -> Bool {
+  monitor.sleepers[condition].first() is some(first) and first.ticket < ticket
+}
+
+fn Context.operation(self, program: Program) -> read Operation { program.code[@at].operation }
+
+fn Context.advance(edit self, program: Program) { @go_to(program, @at + 1) }
+
+// Moves to an address, and follows jumps and loops as far as the next step or the task's end.
+fn Context.go_to(edit self, program: Program, address: Address) {
+  @at = address
+  loop {
+    match program.code[@at].operation {
+      :jump(target) => @at = target
+      :begin_repeat(rounds) => {
+        @rounds_left.push(rounds)
+        @at += 1
+      }
+      :end_repeat(body) => {
+        rounds = @rounds_left.pop() else panic("a loop's end comes after its beginning")
+        if rounds > 1 { @rounds_left.push(rounds - 1) }
+        @at = if rounds > 1 { body } else { @at + 1 }
+      }
+      else => return
+    }
+  }
+}

@@ -1,0 +1,55 @@
+import ./program { compile }
+
+const item = "counter items = 0; condition filled: items > 0\n"
+
+fn events(text: Str, discipline: Discipline) -> List<Event> {
+  compiled = compile(item + text)
+  var machine = Machine(compiled, discipline), all = List<Event>()
+  while machine.step() is some(event) { all.push(event) }
+  all
+}
+
+// Lists who woke, and what they found.
+fn awakenings(text: Str, discipline: Discipline) -> List<(Task, Awakening)> {
+  events(text, discipline).filter_map(event => {
+    if event.action is :woke(_, awakening) { (event.task, awakening) } else { none }
+  })
+}
+
+fn with_thief(style: Str) -> Text {
+  """
+    task ann \{ enter \{ wait {style} filled; items -= 1 } }
+    task cook \{ enter \{ items += 1; signal filled } }
+    task thief \{ enter \{ wait {style} filled; items -= 1 } }
+    """
+}
+
+test "only signal-and-continue lets a newcomer take what a woken task was promised" {
+  expect awakenings(with_thief("unless"), :handoff) == [(0, :held)]
+  expect awakenings(with_thief("unless"), :automatic) == [(0, :held)]
+  expect awakenings(with_thief("unless"), :signal_and_continue) == [(0, :ran_on)]
+  expect awakenings(with_thief("until"), :signal_and_continue) == [(0, :slept_again)]
+}
+
+test "loops nest, inside the monitor and outside it" {
+  all = events(
+    "task t \{ repeat 2 \{ repeat 3 \{ enter \{ repeat 4 \{ items += 1 } } } } }",
+    each(Discipline.all),
+  )
+  expect all.count(event => event.action is :entered) == 6
+  expect all[all.size - 2] == Event { step: 35, task: 0, line: 2, action: :assigned(0, 24) }
+}
+
+test "a broadcast wakes each sleeper once, even if they go back to sleep" {
+  text = `task a, b { enter { wait until filled } } task c { enter { broadcast filled } }`
+  expect awakenings(text, each(:handoff, :signal_and_continue))
+    == [(0, :slept_again), (1, :slept_again)]
+  expect awakenings(text, :automatic) == []
+}
+
+test "a counter that would overflow ends the run" {
+  expect events(
+    `task t { enter { items = 9223372036854775807; items += 1 } }`,
+    :handoff,
+  ) fails Overflow { step: 3, line: 2, counter: 0, .. }
+}
