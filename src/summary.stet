@@ -1,0 +1,61 @@
+// Runs a program to its end under one discipline, and keeps what the report needs.
+import ./counters { Condition }
+import ./machine { Event, Machine }
+import ./monitor { Discipline, Monitor, Task }
+import ./program { Program }
+
+pub data Totals {
+  steps: Int = 0,
+  switches: Int = 0,  // A switch is a step by another task than the one that took the last.
+  wakeups: Int = 0,
+  slept_again: Int = 0,
+  ran_on: Int = 0,
+  rechecks_made: Int = 0,
+  rechecks_skipped: Int = 0,
+}
+
+// The tasks that were still asleep on a condition when nothing was left to run.
+pub data Stranded { condition: Condition, tasks: List<Task>, is_true: Bool }
+
+pub data Summary {
+  discipline: Discipline,
+  totals: Totals,
+  values: List<Int>,
+  stranded: List<Stranded>,
+}
+
+pub fn summarize(program: Program, discipline: Discipline) -> Summary {
+  var machine = Machine(program, discipline), totals = Totals {}, last_task: Task? = none
+  while machine.step() is some(event) {
+    if last_task is some(last) and last != event.task { totals.switches += 1 }
+    last_task = event.task
+    totals.count_wakeup(event)
+  }
+
+  counters = machine.monitor.counters
+  totals.steps = machine.steps
+  totals.rechecks_made = counters.rechecks_made
+  totals.rechecks_skipped = counters.rechecks_skipped
+  Summary { discipline, totals, values: counters.values, stranded: stranded(machine.monitor) }
+}
+
+fn Totals.count_wakeup(edit self, event: Event) {
+  :woke(_, awakening) = event.action else return
+  @wakeups += 1
+  match awakening {
+    :held => {}
+    :slept_again => @slept_again += 1
+    :ran_on => @ran_on += 1
+  }
+}
+
+fn stranded(monitor: Monitor) -> List<Stranded> {
+  var groups = List<Stranded>()
+  for condition, queue in monitor.sleepers {
+    if queue.is_empty() { continue }
+    is_true = monitor.counters.tests[condition].evaluate(monitor.counters.values)
+    groups.push(Stranded { condition, tasks: queue.map(sleeper => sleeper.task), is_true })
+  }
+
+  groups
+}
