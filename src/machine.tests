@@ -1,4 +1,6 @@
+import ./model
 import ./program { compile }
+import ./sketch { Sketch }
 
 const item = "counter items = 0; condition filled: items > 0\n"
 
@@ -52,4 +54,24 @@ test "a counter that would overflow ends the run" {
     `task t { enter { items = 9223372036854775807; items += 1 } }`,
     :handoff,
   ) fails Overflow { step: 3, line: 2, counter: 0, .. }
+}
+
+test "every step and every queue agrees with the plain model" (seed: u64, discipline: Discipline) {
+  drawn = Sketch(seed)
+  compiled = compile(drawn.source())
+  var machine = Machine(compiled, discipline)
+  for frame in model.history(drawn, discipline).frames {
+    expect machine.step() is some(event)
+      and event.task == frame.task
+      and event.action == frame.action
+    expect machine.monitor.counters.values == frame.state.values
+    expect machine.monitor.entry.map(turn => turn.task) == frame.state.entry
+    expect machine.monitor.urgent.map(task => task) == frame.state.urgent
+    for condition, queue in machine.monitor.sleepers {
+      naps = frame.state.naps.filter(nap => nap.condition == condition)
+      expect queue.map(sleeper => sleeper.task) == naps.map(nap => nap.task)
+    }
+  }
+
+  expect machine.step() is none
 }

@@ -1,0 +1,165 @@
+// A slow, plain monitor. It has no compiler, masks or remembered answers, and shares only types
+// with the real one.
+import ./machine { Action }
+import ./monitor { Discipline }
+import ./sketch { Formula, Sketch, Statement, condition_count, counter_count }
+
+pub data Nap { task: Size, condition: Size, since: Int }
+
+pub data State {
+  inside: Size? = none,
+  urgent: List<Size> = [],
+  entry: List<Size>,
+  naps: List<Nap> = [],  // These are all the sleepers, oldest first.
+  values: List<Int>,
+}
+
+// A step, and the state after it.
+pub data Frame { task: Size, action: Action, state: State }
+
+pub data History { frames: List<Frame> = [], rechecks_made: Int = 0, rechecks_skipped: Int = 0 }
+
+// Something that a task has yet to do.
+type Chore =
+  | run(Statement)
+  | leave
+  | take_back
+  | wake(condition: Size, retests: Bool)
+  | rouse(condition: Size, List<Nap>)
+
+type Model {
+  sketch: Sketch,
+  discipline: Discipline,
+  state: State,
+  chores: List<List<Chore>>,
+  changed: List<Size> = [],
+  history: History = History {},
+}
+
+pub fn history(sketch: Sketch, discipline: Discipline) -> History {
+  state = State {
+    entry: List.filled_by(sketch.tasks.size, task => Size(task)),
+    values: List.filled(counter_count, 0),
+  }
+
+  var model = Model { sketch, discipline, state, chores: sketch.tasks.map(body => unrolled(body)) }
+  while (model.state.inside else model.choose_next()) is some(task) {
+    model.state.inside = task
+    action = model.act(task)
+    model.history.frames.push(Frame { task, action, state: model.state })
+  }
+
+  model.history
+}
+
+pub fn holds(formula: Formula, values: [Int]) -> Bool {
+  values[formula.above] > formula.limit
+    and not (formula.below is some(below) and values[below] >= 2)
+}
+
+fn unrolled(block: [Statement]) -> List<Chore> {
+  var chores = List<Chore>()
+  for statement in block {
+    if statement is :rounds(count, body) {
+      for _ in 0..count { chores += unrolled(body) }
+    } else {
+      chores.push(:run(statement))
+    }
+  }
+
+  chores
+}
+
+fn Model.is_met(self, condition: Size) -> Bool {
+  holds(@sketch.conditions[condition], @state.values)
+}
+
+fn Model.choose_next(edit self) -> Size? {
+  if @discipline is :automatic {
+    @count_rechecks()
+    if @state.naps.find_where(nap => @is_met(nap.condition)) is some(at) {
+      return @state.naps.remove(at).task
+    }
+  }
+
+  if @state.urgent.size > 0 { return @state.urgent.remove(0) }
+  if @state.entry.size > 0 { @state.entry.remove(0) } else { none }
+}
+
+fn Model.count_rechecks(edit self) {
+  for condition in 0..condition_count {
+    if not @state.naps.any(nap => nap.condition == condition) { continue }
+    formula = @sketch.conditions[condition]
+    is_affected = @changed.any(counter => formula.above == counter or formula.below == counter)
+    if is_affected { @history.rechecks_made += 1 } else { @history.rechecks_skipped += 1 }
+  }
+
+  @changed.clear()
+}
+
+fn Model.act(edit self, task: Size) -> Action {
+  match @chores[task].remove(0) {
+    :run(:visit(body)) => {
+      @chores[task] = unrolled(body) + [Chore.leave] + @chores[task]
+      :entered
+    }
+    :run(:rounds(_, _)) => panic("loops are unrolled")
+    :run(:choose(formula, first, second)) => {
+      answer = holds(formula, @state.values)
+      @chores[task] = unrolled(if answer { first } else { second }) + @chores[task]
+      :branched(answer)
+    }
+    :run(:add(counter, amount)) => {
+      @state.values[counter] += amount
+      if amount != 0 { @changed.push(counter) }
+      :assigned(counter, @state.values[counter])
+    }
+    :run(:wait(condition, retests)) => {
+      if @is_met(condition) { return :passed(condition) }
+      @nap(task, condition, retests)
+      :slept(condition)
+    }
+    :wake(condition, retests) => {
+      if @is_met(condition) { return :woke(condition, :held) }
+      if not retests { return :woke(condition, :ran_on) }
+      @nap(task, condition, retests)
+      :woke(condition, :slept_again)
+    }
+    :run(:signal(condition)) => @rouse(task, condition, copy @naps_on(condition).first_items(1))
+    :run(:broadcast(condition)) => @rouse(task, condition, @naps_on(condition))
+    :rouse(condition, naps) => @rouse(task, condition, naps.filter(nap => @state.naps.has(nap)))
+    :take_back => :returned
+    :leave => {
+      @state.inside = none
+      if @chores[task].size > 0 { @state.entry.push(task) }
+      :left
+    }
+  }
+}
+
+fn Model.naps_on(self, condition: Size) -> List<Nap> {
+  @state.naps.filter(nap => nap.condition == condition)
+}
+
+fn Model.nap(edit self, task: Size, condition: Size, retests: Bool) {
+  @state.naps.push(Nap { task, condition, since: @history.frames.size })
+  @state.inside = none
+  @chores[task].insert(0, :wake(condition, retests))
+}
+
+// Signals the first of these sleepers, and leaves the rest for the task's later steps.
+fn Model.rouse(edit self, task: Size, condition: Size, naps: List<Nap>) -> Action {
+  [first, ..] = naps else return :signaled(condition, :nobody)
+  if @discipline is :automatic { return :signaled(condition, :ignored) }
+  if naps.size > 1 { @chores[task].insert(0, :rouse(condition, copy naps[1..])) }
+  @state.naps.retain(nap => nap != first)
+  if @discipline is :signal_and_continue {
+    @state.entry.push(first.task)
+    return :signaled(condition, :readied(first.task))
+  }
+
+  @state.inside = first.task
+  @state.urgent.push(task)
+  @chores[task].insert(0, :take_back)
+  :signaled(condition, :handed_to(first.task))
+}

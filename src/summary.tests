@@ -1,0 +1,35 @@
+import ./machine { Awakening }
+import ./model { History }
+import ./program { compile }
+import ./sketch { Sketch }
+
+fn count_wakeups(history: History, kind: Awakening) -> Int {
+  history.frames.count(frame => frame.action is :woke(_, awakening) and awakening == kind)
+}
+
+test "the totals agree with the plain model" (seed: u64, discipline: Discipline) {
+  drawn = Sketch(seed)
+  history = model.history(drawn, discipline)
+  summary = summarize(compile(drawn.source()), discipline)
+  expect summary.totals == Totals {
+    steps: history.frames.size,
+    switches: history.frames.chunks_by(frame => frame.task).size - 1,
+    wakeups: history.frames.count(frame => frame.action is :woke(_, _)),
+    slept_again: count_wakeups(history, :slept_again),
+    ran_on: count_wakeups(history, :ran_on),
+    rechecks_made: history.rechecks_made,
+    rechecks_skipped: history.rechecks_skipped,
+  }
+
+  end = history.frames[history.frames.size - 1].state
+  expect summary.values == end.values
+  expect summary.stranded.sum(group => group.tasks.size) == end.naps.size
+  if discipline is :automatic { expect not summary.stranded.any(group => group.is_true) }
+}
+
+test "the made-up programs often have each kind of wakeup" {
+  histories = List.filled_by(200, seed => model.history(Sketch(u64(seed)), :signal_and_continue))
+  for kind in Awakening.all {
+    expect histories.count(history => count_wakeups(history, kind) > 0) >= 40
+  }
+}
