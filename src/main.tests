@@ -20,6 +20,38 @@ fn section(file: Str, heading: Str) -> Text {
   (found else "there's no such section").trim_end()
 }
 
+test "the queues are shown side by side at the first difference" with scenarios {
+  with_tool(() => {
+    expect section("stolen", "FIRST DIFFERENCE") == """
+      FIRST DIFFERENCE    handoff                 continue          automatic
+        step 5            cook hands over to ann  cook readies ann  cook signals, ignored
+        at line           15                      15                15
+        inside            ann (woken)             cook              cook
+        urgent queue      cook                    -                 -
+        entry queue       bob                     bob               bob
+                                                  ann (woken)
+        asleep on filled  -                       -                 ann
+        value of items    1                       1                 1
+        who runs next     ann, cook, bob          cook, bob, ann    cook, ann, bob
+      """
+
+    expect section("forgotten", "FIRST DIFFERENCE") == """
+      FIRST DIFFERENCE  handoff         continue        automatic
+        step 8          nobody can run  nobody can run  ann wakes, door true
+        at line         -               -               6
+        inside          -               -               ann
+        urgent queue    -               -               -
+        entry queue     -               -               -
+        asleep on door  ann             ann             bob
+                        bob             bob
+        value of open   1               1               1
+        who runs next   -               -               ann, bob
+      """
+
+    expect run_command("", input: `task t { enter {} }`).stdout.contains("take the same steps")
+  })
+}
+
 test "the totals show what each discipline costs" with scenarios {
   with_tool(() => {
     expect section("stolen", "TOTALS") == """

@@ -1,19 +1,88 @@
 // Words the findings, with a column for each discipline.
 import unicode
-import ./monitor { Discipline }
+import ./difference { Difference, Side, first_difference }
+import ./monitor { Discipline, Monitor, Turn }
 import ./program { Program }
 import ./summary { Summary, summarize }
+import ./wording { describe, task_list }
 
 type Row = List<Text>
 
 pub fn report(program: Program) -> Text {
   summaries = Discipline.all.map(discipline => summarize(program, discipline))
-  var sections: List<Text> = [totals_section(program, summaries)]
+  var sections: List<Text> = [difference_section(program), totals_section(program, summaries)]
   if summaries.any(summary => not summary.stranded.is_empty()) {
     sections.push(stranded_section(program, summaries))
   }
 
   sections.join("\n")
+}
+
+fn difference_section(program: Program) -> Text {
+  Difference { step, sides } = first_difference(program)
+    else return "FIRST DIFFERENCE\n  None: all three disciplines take the same steps.\n"
+
+  var rows: List<Row> = [
+    row("FIRST DIFFERENCE", sides, side => side.monitor.discipline.title),
+    row("  step {step}", sides, side => if side.event is some(event) {
+      describe(program, event)
+    } else {
+      "nobody can run"
+    }),
+    row("  at line", sides, side => if side.event is some(event) { "{event.line}" } else { "-" }),
+    row("  inside", sides, side => owner_cell(program, side.monitor)),
+  ]
+
+  rows += queue_rows(
+    "urgent queue",
+    sides,
+    side => side.monitor.urgent.map(task => program.task_names[task]),
+  )
+  rows += queue_rows(
+    "entry queue",
+    sides,
+    side => side.monitor.entry.map(turn => turn_cell(program, turn)),
+  )
+  for condition, name in program.condition_names {
+    rows += queue_rows("asleep on {name}", sides, side => {
+      side.monitor.sleepers[condition].map(sleeper => program.task_names[sleeper.task])
+    })
+  }
+
+  for counter, name in program.counter_names {
+    rows.push(row("  value of {name}", sides, side => "{side.monitor.counters.values[counter]}"))
+  }
+
+  rows.push(row("  who runs next", sides, side => {
+    if side.next_to_run.is_empty() { "-" } else { task_list(program, side.next_to_run) }
+  }))
+
+  unicode.format_table(rows, [])
+}
+
+// Lists a queue downward from its front, so that a long one doesn't widen the table.
+fn queue_rows(label: Str, sides: [Side], names: fn(Side) -> List<Text>) -> List<Row> {
+  queues = sides.map(side => names(side))
+  var rows: List<Row> = [row("  {label}", queues, queue => queue.first() else "-")]
+  while queues.any(queue => queue.size > rows.size) {
+    place = rows.size
+    rows.push(row("", queues, queue => queue.get(place) else ""))
+  }
+
+  rows
+}
+
+fn owner_cell(program: Program, monitor: Monitor) -> Text {
+  match monitor.owner {
+    :free => "-"
+    :handed(turn) => turn_cell(program, turn)
+    :active(task) => program.task_names[task]
+  }
+}
+
+fn turn_cell(program: Program, turn: Turn) -> Text {
+  name = program.task_names[turn.task]
+  if turn.reason is :woken(_) { "{name} (woken)" } else { name }
 }
 
 fn totals_section(program: Program, summaries: [Summary]) -> Text {
@@ -51,7 +120,7 @@ fn stranded_section(program: Program, summaries: [Summary]) -> Text {
   var text = "ASLEEP FOREVER\n"
   for summary in summaries {
     for group in summary.stranded {
-      names = group.tasks.map(task => program.task_names[task]).join(", ")
+      names = task_list(program, group.tasks)
       verdict = if group.is_true { "true: a wakeup was lost" } else { "false" }
       condition = program.condition_names[group.condition]
       text.add("  {summary.discipline.title}: {names} on {condition}, which is {verdict}\n")

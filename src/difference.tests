@@ -1,0 +1,25 @@
+import ./model
+import ./program { compile }
+import ./sketch { Sketch }
+
+test "the first difference is where the plain model's queues first differ" (seed: u64) {
+  drawn = Sketch(seed)
+  runs = Discipline.all.map(discipline => model.history(drawn, discipline).frames)
+  states = runs.map(frames => frames.map(frame => frame.state))
+  found = first_difference(compile(drawn.source()))
+  expect (found is none) == states.all(run => run == states[0])
+  difference = found else return
+
+  at = difference.step - 1
+  expect states.all(run => run[..at] == states[0][..at])
+  expect states.any(run => run.get(at) != states[0].get(at))
+  for column, side in difference.sides {
+    frames = runs[column]
+    expect side.event?.action == frames.get(at)?.action
+    expect side.monitor.entry.map(turn => turn.task) == frames[min(at, frames.size - 1)].state.entry
+
+    var later = frames[min(at + 1, frames.size)..].map(frame => frame.task)
+    later.dedup()
+    expect side.next_to_run == later.first_items(3)
+  }
+}
