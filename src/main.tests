@@ -2,13 +2,14 @@
 import server/scenarios { CommandResult, run_command, start_command }
 
 const stolen: [u8] = embed "../examples/stolen.mon"
+const early: [u8] = embed "../examples/early.mon"
 const forgotten: [u8] = embed "../examples/forgotten.mon"
 
 fn with_tool(scene: fn()) {
   scenarios.run(
     main,
     autostart: false,
-    files: [("stolen", stolen), ("forgotten", forgotten)],
+    files: [("stolen", stolen), ("early", early), ("forgotten", forgotten)],
     scene,
   )
 }
@@ -18,6 +19,46 @@ fn section(file: Str, heading: Str) -> Text {
   output = run_command(file).stdout
   found = output.split_text("\n\n").first_where(part => part.starts_with(heading))
   (found else "there's no such section").trim_end()
+}
+
+test "a broken assumption is traced from the signal to the wakeup" with scenarios {
+  with_tool(() => {
+    expect section("stolen", "FIRST BROKEN") == """
+      FIRST BROKEN ASSUMPTION
+        handoff: none
+        continue: ann assumes filled, which stops being true at step 9
+          step 5   line 15  cook readies ann         filled is true
+          step 9   line 22  bob sets items to 0      <-- filled is false
+          step 11  line 7   ann wakes, filled FALSE  and runs on as if it were true
+        automatic: none
+      """
+
+    expect section("early", "FIRST BROKEN") == """
+      FIRST BROKEN ASSUMPTION
+        handoff: ann assumes filled, which is already false at step 4
+          step 4  line 14  cook hands over to ann   <-- filled is false
+          step 5  line 7   ann wakes, filled FALSE  and runs on as if it were true
+        continue: ann assumes filled, which is already false at step 4
+          step 4  line 14  cook readies ann        <-- filled is false
+          step 7  line 7   ann wakes, filled true  no harm: it came true in time
+        automatic: none
+      """
+  })
+}
+
+test "a harmless lapse doesn't hide a later one that does harm" with scenarios {
+  input = `
+    counter n = 0 condition c: n > 0
+    task careful { enter { wait until c } }
+    task hasty { enter { wait unless c } }
+    task cook { enter { n = 1 signal c n = 0 signal c } }
+    `
+
+  with_tool(() => {
+    output = run_command("", input: input).stdout
+    expect output.contains("continue: careful assumes c, which stops being true at step 8\n")
+    expect output.contains("does harm: hasty assumes c, which is already false at step 9\n")
+  })
 }
 
 test "the queues are shown side by side at the first difference" with scenarios {

@@ -1,6 +1,8 @@
 // Words the findings, with a column for each discipline.
 import unicode
 import ./difference { Difference, Side, first_difference }
+import ./lapses { Lapse }
+import ./machine { Event }
 import ./monitor { Discipline, Monitor, Turn }
 import ./program { Program }
 import ./summary { Summary, summarize }
@@ -10,12 +12,60 @@ type Row = List<Text>
 
 pub fn report(program: Program) -> Text {
   summaries = Discipline.all.map(discipline => summarize(program, discipline))
-  var sections: List<Text> = [difference_section(program), totals_section(program, summaries)]
+  var sections: List<Text> = [
+    lapse_section(program, summaries),
+    difference_section(program),
+    totals_section(program, summaries),
+  ]
   if summaries.any(summary => not summary.stranded.is_empty()) {
     sections.push(stranded_section(program, summaries))
   }
 
   sections.join("\n")
+}
+
+fn lapse_section(program: Program, summaries: [Summary]) -> Text {
+  var text = "FIRST BROKEN ASSUMPTION\n"
+  for summary in summaries {
+    title = summary.discipline.title
+    first = summary.first_lapse else {
+      text.add("  {title}: none\n")
+      continue
+    }
+
+    text.add("  {title}: {lapse_story(program, first)}")
+
+    // A harmless lapse mustn't hide one that does harm.
+    if summary.first_ran_on is some(harmful) and harmful != first {
+      text.add("  {title}, the first that does harm: {lapse_story(program, harmful)}")
+    }
+  }
+
+  text
+}
+
+fn lapse_story(program: Program, lapse: Lapse) -> Text {
+  task = program.task_names[lapse.wakeup.task]
+  condition = program.condition_names[lapse.condition]
+  var rows = List<Row>(), verdict = "which is already false"
+  if lapse.cause != lapse.signal {
+    rows.push(story_row(program, lapse.signal, "{condition} is true"))
+    verdict = "which stops being true"
+  }
+
+  rows.push(story_row(program, lapse.cause, "<-- {condition} is false"))
+  rows.push(story_row(program, lapse.wakeup, match lapse.awakening {
+    :held => "no harm: it came true in time"
+    :slept_again => "no harm: `wait until` tests again"
+    :ran_on => "and runs on as if it were true"
+  }))
+
+  "{task} assumes {condition}, {verdict} at step {lapse.cause.step}\n"
+    + unicode.format_table(rows, [])
+}
+
+fn story_row(program: Program, event: Event, remark: Str) -> Row {
+  ["    step {event.step}", "line {event.line}", describe(program, event), remark]
 }
 
 fn difference_section(program: Program) -> Text {

@@ -1,5 +1,6 @@
 // Runs a program to its end under one discipline, and keeps what the report needs.
 import ./counters { Condition }
+import ./lapses { Lapse, Watch }
 import ./machine { Event, Machine }
 import ./monitor { Discipline, Monitor, Task }
 import ./program { Program }
@@ -22,21 +23,32 @@ pub data Summary {
   totals: Totals,
   values: List<Int>,
   stranded: List<Stranded>,
+  first_lapse: Lapse?,
+  first_ran_on: Lapse?,
 }
 
 pub fn summarize(program: Program, discipline: Discipline) -> Summary {
-  var machine = Machine(program, discipline), totals = Totals {}, last_task: Task? = none
+  var machine = Machine(program, discipline), watch = Watch(program)
+  var totals = Totals {}, last_task: Task? = none
   while machine.step() is some(event) {
     if last_task is some(last) and last != event.task { totals.switches += 1 }
     last_task = event.task
     totals.count_wakeup(event)
+    watch.observe(event, machine.monitor.counters)
   }
 
   counters = machine.monitor.counters
   totals.steps = machine.steps
   totals.rechecks_made = counters.rechecks_made
   totals.rechecks_skipped = counters.rechecks_skipped
-  Summary { discipline, totals, values: counters.values, stranded: stranded(machine.monitor) }
+  Summary {
+    discipline,
+    totals,
+    values: counters.values,
+    stranded: stranded(machine.monitor),
+    first_lapse: watch.first,
+    first_ran_on: watch.first_ran_on,
+  }
 }
 
 fn Totals.count_wakeup(edit self, event: Event) {
