@@ -1,16 +1,21 @@
-// whoruns [FILE]
+// whoruns [--trace] [FILE]
 //
 // Runs a monitor program under three wakeup disciplines, and reports how they differ.
 import cli
 import io
 import scan
 import system
-import ./program { compile }
+import ./machine { Overflow }
+import ./program { Program, compile }
 import ./report { report }
+import ./timeline { write_timeline }
 
 // Runs a monitor program under immediate handoff, signal-and-continue and automatic rechecking, and
 // shows where they differ. With no FILE, it reads standard input.
-data Options { file: cli.FileOrDash? }
+data Options {
+  file: cli.FileOrDash?,
+  trace: Bool,  // first list every step, side by side
+}
 
 Options is cli.Cli { file as "FILE" }
 
@@ -29,16 +34,21 @@ fn run(options: Options) {
     fail Failure.bad_program("line {e.line}, column {e.column}: {e.message}")
   }
 
-  text = report(program) catch e {
-    counter = program.counter_names[e.counter]
-    fail Failure.bad_program(
-      "line {e.line}: `{counter}` overflows 64 bits at step {e.step} under {e.discipline.title}"
-    )
+  io.with_stdout(add => {
+    if options.trace { write_timeline(program, add) }
+    add(report(program))
+  }) catch e {
+    fail match e {
+      Overflow(overflow) => Failure.bad_program(overflow_message(program, overflow))
+      io.Error(lost) => Failure.write_failed("the output is incomplete: {lost.text()}")
+    }
   }
+}
 
-  io.with_stdout(add => add(text)) catch e {
-    fail Failure.write_failed("the output is incomplete: {e.text()}")
-  }
+fn overflow_message(program: Program, overflow: Overflow) -> Text {
+  Overflow { discipline, step, line, counter } = overflow
+  name = program.counter_names[counter]
+  "line {line}: `{name}` overflows 64 bits at step {step} under {discipline.title}"
 }
 
 // Prints the message on standard error, with any control characters escaped, and returns the code.
