@@ -1,0 +1,42 @@
+#!/bin/sh
+# Runs a long program, a crowded one, a wide one and a deep one through $PROGRAM.
+set -eu
+
+# Checks a row of the totals in the file out, whatever its spacing.
+expect_row() {
+  tr -s ' ' < out | grep -qxF -- " $1" || { echo "expected '$1', but got:"; tail -20 out; exit 1; }
+}
+
+# Two tasks take ten million turns between them.
+echo 'counter n = 0  task a, b { repeat 5000000 { enter { n += 1 } } }' | "$PROGRAM" > out
+expect_row 'switches 9999999 9999999 9999999'
+expect_row 'final n 10000000 10000000 10000000'
+
+# One broadcast wakes 100,000 tasks.
+awk 'BEGIN {
+  printf "counter n = 0  condition ready: n > 0  task t0"
+  for (i = 1; i < 100000; i++) printf ", t%d", i
+  print " { enter { wait until ready; n -= 1 } }"
+  print "task cook { enter { n = 100000; broadcast ready } }"
+}' | "$PROGRAM" > out
+expect_row 'wakeups 100000 100000 100000'
+expect_row 'final n 0 0 0'
+
+# Each of 1,000 tasks has its own counter and wakes the next, so each wakeup needs just one recheck.
+awk 'BEGIN {
+  for (i = 0; i <= 1000; i++) printf "counter n%d = 0  condition c%d: n%d > 0\n", i, i, i
+  for (i = 0; i < 1000; i++)
+    printf "task t%d { enter { wait unless c%d; n%d = 1; signal c%d } }\n", i, i, i + 1, i + 1
+  print "task starter { enter { n0 = 1; signal c0 } }"
+}' | "$PROGRAM" > out
+expect_row 'rechecks made - - 1000'
+expect_row 'final n1000 1 1 1'
+
+# The deepest parentheses, inside the deepest blocks.
+awk 'function times(text, n) { while (n-- > 0) printf "%s", text }
+BEGIN {
+  printf "counter n = 0  task t { enter { "
+  times("if n == 0 { ", 997); printf "if "; times("(", 1000); printf "n == 0"; times(")", 1000)
+  printf " { n = 7 "; times("}", 1000)
+}' | "$PROGRAM" > out
+expect_row 'final n 7 7 7'
