@@ -40,6 +40,8 @@ pub type Machine {
 }
 
 pub fn Machine.new(program: Program, discipline: Discipline) -> Machine {
+  claim result.monitor.discipline == discipline, result.monitor.counters.tests == program.tests
+
   var contexts = program.starts.map(start => Context { at: start })
   for edit context in contexts { context.go_to(program, context.at) }
   monitor = Monitor(discipline, contexts.size, program.initial_values, program.tests)
@@ -48,11 +50,26 @@ pub fn Machine.new(program: Program, discipline: Discipline) -> Machine {
 
 // Takes the next step, or returns none if no task can run.
 pub fn Machine.step(edit self) -> Event? {
+  claim @monitor.discipline == old @monitor.discipline
+  claim @monitor.counters.tests == old @monitor.counters.tests
+
   // While a task is active, no other takes a step. While none is, no counter changes.
   claim if old @monitor.owner is :active(task) {
     if succeeds { result is some(event) and event.task == task }
   } else {
     @monitor.counters.values == old @monitor.counters.values
+  }
+
+  // A task that sleeps is last in the queue of the condition that it waits for.
+  claim if succeeds
+      and result is some(event)
+      and event.action is :slept(condition) | :woke(condition, :slept_again) {
+    @monitor.sleepers[condition].items().last() is some(sleeper) and sleeper.task == event.task
+  }
+
+  // Under handoff, a signal never leaves the task that it wakes in a queue.
+  claim if succeeds and result is some(event) and event.action is :signaled(_, outcome) {
+    @monitor.discipline is not :handoff or outcome is :nobody | :handed_to(_)
   }
 
   // A signal that hands the monitor over changes no counter, and the next step is the sleeper's.
