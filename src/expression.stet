@@ -21,11 +21,7 @@ fn add_up(counters: [Counter], values: [Int]) -> i128 {
   claim result == total_of(counters, values)
 
   var sum: i128 = 0
-  for at, counter in counters {
-    invariant sum == total_of(counters[..at], values)
-
-    sum += values[counter]
-  }
+  for counter in counters { sum += values[counter] }
 
   sum
 }
