@@ -21,3 +21,22 @@ SPEC.md is a brief, and leaves these open. Each has the answer that the program 
 5. With automatic rechecking, no eligible waiter is overlooked when the monitor falls free, though
    only the conditions that read a changed counter are rechecked.
 6. What's reported as first is first: no earlier step differs, and no assumption broke earlier.
+
+## Other rules
+- A signal wakes a sleeper even if its condition is false. That's reported as an assumption that was
+  already false.
+- If the first broken assumption does no harm, the first on which a task runs on is shown too. When
+  one step breaks several, the one shown is that of the task that runs first.
+- A step is one assignment, `if`, `wait` or `signal`, or entering, leaving, waking or taking the
+  monitor back. `repeat` takes none.
+- A `broadcast` signals each task that was asleep when it began and still is, with a step for each.
+  With no sleepers, or under automatic rechecking, it's one step.
+- Under handoff, the signaler takes the monitor back even if all it has left to do is leave, and
+  that costs a switch.
+- Storing the value that a counter already has isn't a change. Changing it and changing it back is.
+- A task's own test at a `wait` isn't counted as a recheck.
+- If a counter overflows under any discipline, there's no report, though `--trace` still prints the
+  steps before it.
+- A program needs a task, and each task has to enter the monitor.
+- Names are ASCII, and counters, conditions and tasks share one set of them.
+- Blocks may nest 1,000 deep, and so may a test's parentheses and `not`s. That protects the stack.
