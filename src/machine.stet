@@ -72,6 +72,17 @@ pub fn Machine.step(edit self) -> Event? {
     @monitor.discipline is not :handoff or outcome is :nobody | :handed_to(_)
   }
 
+  // A signal finds nobody only if nobody sleeps on its condition. Otherwise it wakes the first
+  // sleeper, in the way that the discipline says. That goes for each step of a broadcast too.
+  claim if succeeds and result is some(event) and event.action is :signaled(condition, outcome) {
+    outcome == match ((old @monitor.sleepers)[condition].items().first(), @monitor.discipline) {
+      (none, _) => Signaled.nobody
+      (some(first), :handoff) => :handed_to(first.task)
+      (some(first), :signal_and_continue) => :readied(first.task)
+      (some(_), :automatic) => :ignored
+    }
+  }
+
   // A signal that hands the monitor over changes no counter, and the next step is the sleeper's.
   claim if succeeds
       and result is some(event)
@@ -131,7 +142,11 @@ fn Machine.begin(edit self, turn: Turn) -> Action {
   program = @program
   edit context = @contexts[turn.task]
   match turn.reason {
-    :returning => :returned
+    :returning => {
+      // While it was away, others may have woken the rest of those that it was going to.
+      context.end_spent_broadcast(program, @monitor)
+      :returned
+    }
     :entering => {
       context.advance(program)
       :entered
@@ -188,16 +203,9 @@ fn Machine.execute(edit self, task: Task) -> Action {
     }
     :broadcast(condition) => {
       // It takes a step for each signal, and only wakes those who were asleep when it began.
-      end = context.broadcast_end else @monitor.next_ticket
-      outcome: Signaled = if has_sleeper_before(@monitor, condition, end) {
-        @monitor.signal(condition)
-      } else {
-        :nobody
-      }
-
-      has_more = outcome is not :ignored and has_sleeper_before(@monitor, condition, end)
-      context.broadcast_end = if has_more { end } else { none }
-      if not has_more { context.advance(program) }
+      context.broadcast_end = context.broadcast_end else @monitor.next_ticket
+      outcome = @monitor.signal(condition)
+      context.end_spent_broadcast(program, @monitor)
       :signaled(condition, outcome)
     }
     :leave => {
@@ -211,8 +219,15 @@ fn Machine.execute(edit self, task: Task) -> Action {
   }
 }
 
-fn has_sleeper_before(monitor: Monitor, condition: Condition, ticket: Int) -> Bool {
-  monitor.sleepers[condition].first() is some(first) and first.ticket < ticket
+// Moves past a broadcast that's under way, if it has nobody left to wake.
+fn Context.end_spent_broadcast(edit self, program: Program, monitor: Monitor) {
+  end = @broadcast_end else return
+  :broadcast(condition) = @operation(program) else panic("a task stays at its broadcast")
+  has_sleeper = monitor.sleepers[condition].first() is some(first) and first.ticket < end
+  if has_sleeper and monitor.discipline is not :automatic { return }
+
+  @broadcast_end = none
+  @advance(program)
 }
 
 fn Context.operation(self, program: Program) -> read Operation { program.code[@at].operation }

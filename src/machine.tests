@@ -49,6 +49,17 @@ test "a broadcast wakes each sleeper once, even if they go back to sleep" {
   expect awakenings(text, :automatic) == []
 }
 
+test "a broadcast takes no step for a sleeper that another task has woken since it began" {
+  text = `
+    task a { enter { wait unless filled; signal filled } }
+    task b { enter { wait until filled } }
+    task c { enter { broadcast filled } }
+    `
+
+  actions = events(text, :handoff).filter(event => event.task == 2).map(event => event.action)
+  expect actions == [:entered, :signaled(0, :handed_to(0)), :returned, :left]
+}
+
 test "a counter that would overflow ends the run" {
   expect events(
     `task t { enter { items = 9223372036854775807; items += 1 } }`,

@@ -128,7 +128,13 @@ fn Model.act(edit self, task: Size) -> Action {
     :run(:signal(condition)) => @rouse(task, condition, copy @naps_on(condition).first_items(1))
     :run(:broadcast(condition)) => @rouse(task, condition, @naps_on(condition))
     :rouse(condition, naps) => @rouse(task, condition, naps.filter(nap => @state.naps.has(nap)))
-    :take_back => :returned
+    :take_back => {
+      if @chores[task][0] is :rouse(_, naps) and not naps.any(nap => @state.naps.has(nap)) {
+        @chores[task].remove(0)
+      }
+
+      :returned
+    }
     :leave => {
       @state.inside = none
       if @chores[task].size > 0 { @state.entry.push(task) }
