@@ -4,7 +4,10 @@ import ./sketch { Sketch }
 
 test "the first difference is where the plain model's queues first differ" (seed: u64) {
   drawn = Sketch(seed)
-  runs = Discipline.all.map(discipline => model.history(drawn, discipline).frames)
+  histories = Discipline.all.map(discipline => model.history(drawn, discipline))
+  if histories.any(history => history.overflow is not none) { return }  // There's no report.
+
+  runs = histories.map(history => history.frames)
   states = runs.map(frames => frames.map(frame => frame.state))
   found = first_difference(compile(drawn.source()))
   expect (found is none) == states.all(run => run == states[0])

@@ -16,8 +16,7 @@ fn found(lapse: Lapse) -> Found {
 }
 
 // Finds every lapse by looking through the whole history, and returns them earliest first.
-fn all_lapses(drawn: Sketch, discipline: Discipline) -> List<Found> {
-  frames = model.history(drawn, discipline).frames
+fn all_lapses(drawn: Sketch, frames: [model.Frame]) -> List<Found> {
   var lapses = List<Found>()
   for signal, frame in frames {
     :signaled(condition, :handed_to(task) | :readied(task)) = frame.action else continue
@@ -41,7 +40,10 @@ fn all_lapses(drawn: Sketch, discipline: Discipline) -> List<Found> {
 test "the first lapse is the earliest in the plain model's history" {
   drawn = Sketch(u64(each(0..300)))
   discipline = each(Discipline.all)
-  expected = all_lapses(drawn, discipline)
+  history = model.history(drawn, discipline)
+  if history.overflow is not none { return }  // Such a run has no summary.
+
+  expected = all_lapses(drawn, history.frames)
   summary = summarize(compile(drawn.source()), discipline)
   expect summary.first_lapse.map(lapse => found(lapse)) == expected.first()
   expect summary.first_ran_on.map(lapse => found(lapse))

@@ -71,7 +71,8 @@ test "every step and every queue agrees with the plain model" (seed: u64, discip
   drawn = Sketch(seed)
   compiled = compile(drawn.source())
   var machine = Machine(compiled, discipline)
-  for frame in model.history(drawn, discipline).frames {
+  history = model.history(drawn, discipline)
+  for frame in history.frames {
     expect machine.step() is some(event)
       and event.task == frame.task
       and event.action == frame.action
@@ -84,5 +85,11 @@ test "every step and every queue agrees with the plain model" (seed: u64, discip
     }
   }
 
-  expect machine.step() is none
+  if history.overflow is some(expected) {
+    expect machine.step() fails overflow
+      and overflow.counter == expected.counter
+      and overflow.step == history.frames.size + 1
+  } else {
+    expect machine.step() is none
+  }
 }

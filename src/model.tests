@@ -2,7 +2,7 @@
 // with the real one.
 import ./machine { Action }
 import ./monitor { Discipline }
-import ./sketch { Formula, Sketch, Statement, condition_count, counter_count }
+import ./sketch { Formula, Sketch, Statement, Term, condition_count }
 
 pub data Nap { task: Size, condition: Size, since: Int }
 
@@ -17,7 +17,14 @@ pub data State {
 // A step, and the state after it.
 pub data Frame { task: Size, action: Action, state: State }
 
-pub data History { frames: List<Frame> = [], rechecks_made: Int = 0, rechecks_skipped: Int = 0 }
+pub data History {
+  frames: List<Frame> = [],
+  rechecks_made: Int = 0,
+  rechecks_skipped: Int = 0,
+  overflow: TooLarge? = none,  // If there's one, it ended the run.
+}
+
+pub data TooLarge { counter: Size }
 
 // Something that a task has yet to do.
 type Chore =
@@ -37,15 +44,12 @@ type Model {
 }
 
 pub fn history(sketch: Sketch, discipline: Discipline) -> History {
-  state = State {
-    entry: List.filled_by(sketch.tasks.size, task => Size(task)),
-    values: List.filled(counter_count, 0),
-  }
-
-  var model = Model { sketch, discipline, state, chores: sketch.tasks.map(body => unrolled(body)) }
+  state = State { entry: sketch.teams.flat_map(team => team.tasks), values: sketch.values }
+  chores = sketch.teams.flat_map(team => List.filled(team.tasks.size, unrolled(team.body)))
+  var model = Model { sketch, discipline, state, chores }
   while (model.state.inside else model.choose_next()) is some(task) {
     model.state.inside = task
-    action = model.act(task)
+    action = model.act(task) catch overflow { return History { ..model.history, overflow } }
     model.history.frames.push(Frame { task, action, state: model.state })
   }
 
@@ -53,8 +57,41 @@ pub fn history(sketch: Sketch, discipline: Discipline) -> History {
 }
 
 pub fn holds(formula: Formula, values: [Int]) -> Bool {
-  values[formula.above] > formula.limit
-    and not (formula.below is some(below) and values[below] >= 2)
+  match formula {
+    :all_of(parts) => parts.all(part => holds(part, values))
+    :one_of(parts) => parts.any(part => holds(part, values))
+    :opposite(inner) => not holds(inner, values)
+    :compare(left_terms, comparison, right_terms) => {
+      (left, right) = (worth(left_terms, values), worth(right_terms, values))
+      match comparison {
+        :equal => left == right
+        :unequal => left != right
+        :less => left < right
+        :at_most => left <= right
+        :greater => left > right
+        :at_least => left >= right
+      }
+    }
+  }
+}
+
+fn worth(terms: [Term], values: [Int]) -> i128 {
+  terms.sum(term => {
+    amount: i128 = match term.operand {
+      :number(number) => number
+      :counter(counter) => values[counter]
+    }
+
+    if term.is_negative { -amount } else { amount }
+  })
+}
+
+fn names(formula: Formula, counter: Size) -> Bool {
+  match formula {
+    :all_of(parts) | :one_of(parts) => parts.any(part => names(part, counter))
+    :opposite(inner) => names(inner, counter)
+    :compare(left, _, right) => (left + right).any(term => term.operand == :counter(counter))
+  }
 }
 
 fn unrolled(block: [Statement]) -> List<Chore> {
@@ -90,7 +127,7 @@ fn Model.count_rechecks(edit self) {
   for condition in 0..condition_count {
     if not @state.naps.any(nap => nap.condition == condition) { continue }
     formula = @sketch.conditions[condition]
-    is_affected = @changed.any(counter => formula.above == counter or formula.below == counter)
+    is_affected = @changed.any(counter => names(formula, counter))
     if is_affected { @history.rechecks_made += 1 } else { @history.rechecks_skipped += 1 }
   }
 
@@ -109,10 +146,18 @@ fn Model.act(edit self, task: Size) -> Action {
       @chores[task] = unrolled(if answer { first } else { second }) + @chores[task]
       :branched(answer)
     }
-    :run(:add(counter, amount)) => {
-      @state.values[counter] += amount
-      if amount != 0 { @changed.push(counter) }
-      :assigned(counter, @state.values[counter])
+    :run(:assign(counter, store, terms)) => {
+      (before, amount) = (@state.values[counter], worth(terms, @state.values))
+      exact: i128 = match store {
+        :set => amount
+        :add => before + amount
+        :subtract => before - amount
+      }
+
+      value = Int.of(exact) else fail TooLarge { counter }
+      @state.values[counter] = value
+      if value != before { @changed.push(counter) }
+      :assigned(counter, value)
     }
     :run(:wait(condition, retests)) => {
       if @is_met(condition) { return :passed(condition) }

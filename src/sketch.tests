@@ -4,73 +4,160 @@ import random
 pub const counter_count = 3
 pub const condition_count = 3
 
-// This is true if one counter is above a limit and, if there's a `below`, another is under 2.
-pub data Formula { above: Size, limit: Int, below: Size? }
+pub type Operand = number(Int) | counter(Size)
+pub data Term { is_negative: Bool = false, operand: Operand }
+
+pub table Comparison | sign: Str {
+  equal              | "=="
+  unequal            | "!="
+  less               | "<"
+  at_most            | "<="
+  greater            | ">"
+  at_least           | ">="
+}
+
+pub table Store | sign: Str {
+  set           | "="
+  add           | "+="
+  subtract      | "-="
+}
+
+pub type Formula =
+  | compare(List<Term>, Comparison, List<Term>)
+  | all_of(List<Formula>)
+  | one_of(List<Formula>)
+  | opposite(Formula)
 
 pub type Statement =
   | visit(List<Statement>)
   | rounds(Int, List<Statement>)
   | choose(Formula, List<Statement>, List<Statement>)
-  | add(counter: Size, amount: Int)
+  | assign(counter: Size, Store, List<Term>)
   | wait(condition: Size, retests: Bool)
   | signal(condition: Size)
   | broadcast(condition: Size)
 
-pub data Sketch { conditions: List<Formula>, tasks: List<List<Statement>> }
+// Tasks that are declared together, and share their code.
+pub data Team { tasks: List<Size>, body: List<Statement> }
+
+pub data Sketch { values: List<Int>, conditions: List<Formula>, teams: List<Team> }
+
+type Artist { rng: random.Rng, task_count: Size = 0 }
 
 pub fn Sketch.new(seed: u64) -> Sketch {
-  var rng = random.new(seed), sketch = Sketch { conditions: [], tasks: [] }
-  for _ in 0..condition_count { sketch.conditions.push(draw_formula(edit rng)) }
-  for _ in 0..2 + rng.below(8) {
-    var body = List<Statement>()
-    for _ in 0..1 + rng.below(2) {
-      visit: Statement = :visit(draw_block(edit rng, 0))
-      body.push(:rounds(1 + rng.below(3), [visit]))
+  var artist = Artist { rng: random.new(seed) }
+  team_count = artist.rng.between(2, 9)
+  Sketch {
+    values: List.filled_by(counter_count, _ => artist.initial_value()),
+    conditions: List.filled_by(condition_count, _ => artist.formula(0)),
+    teams: List.filled_by(team_count, _ => artist.team()),
+  }
+}
+
+// Favoring the first counter and the first condition makes tasks meet more often.
+fn Artist.favorite(edit self, count: Int) -> Size { min(@rng.below(count), @rng.below(count)) }
+
+// A few counters start close to overflowing.
+fn Artist.initial_value(edit self) -> Int {
+  match @rng.below(50) {
+    0 => Int.max_value() - @rng.below(3)
+    1 => Int.min_value() + @rng.below(3)
+    else => @rng.between(-1, 1)
+  }
+}
+
+fn Artist.formula(edit self, depth: Int) -> Formula {
+  part_count = @rng.between(2, 3)
+  match @rng.below(if depth < 2 { 8 } else { 5 }) {
+    0..=4 => {
+      left = @sum(:counter(@favorite(counter_count)))
+      comparison = Comparison.all[@rng.below(Comparison.all.size)]
+      :compare(left, comparison, @sum(@operand()))
     }
-
-    sketch.tasks.push(body)
+    5 => :all_of(List.filled_by(part_count, _ => @formula(depth + 1)))
+    6 => :one_of(List.filled_by(part_count, _ => @formula(depth + 1)))
+    else => :opposite(@formula(depth + 1))
   }
-
-  sketch
 }
 
-fn draw_formula(edit rng: random.Rng) -> Formula {
-  below: Size? = if rng.below(3) == 0 { rng.below(counter_count) } else { none }
-  Formula { above: rng.below(counter_count), limit: rng.below(3) - 1, below }
+fn Artist.sum(edit self, first: Operand) -> List<Term> {
+  var operands: List<Operand> = [first]
+  while @rng.below(4) == 0 { operands.push(@operand()) }
+  operands.map(operand => Term { is_negative: @rng.below(4) == 0, operand })
 }
 
-fn draw_block(edit rng: random.Rng, depth: Int) -> List<Statement> {
-  var block = List<Statement>()
-  for _ in 0..rng.below(6 - 2 * depth) {
-    // Favoring the first condition makes signals and waits meet more often.
-    condition = min(rng.below(condition_count), rng.below(condition_count))
-    block.push(match rng.below(if depth < 2 { 12 } else { 10 }) {
-      0..=3 => :add(rng.below(counter_count), rng.below(5) - 1 - rng.below(2))
-      4..=6 => :wait(condition, rng.below(2) == 0)
-      7..=8 => :signal(condition)
-      9 => :broadcast(condition)
-      10 => :rounds(rng.below(3), draw_block(edit rng, depth + 1))
-      else => {
-        formula = draw_formula(edit rng)
-        first = draw_block(edit rng, depth + 1)
-        :choose(formula, first, draw_block(edit rng, depth + 1))
-      }
-    })
+fn Artist.operand(edit self) -> Operand {
+  if @rng.below(4) == 0 { :counter(@favorite(counter_count)) } else { :number(@rng.below(3)) }
+}
+
+fn Artist.team(edit self) -> Team {
+  size = max(1, @rng.below(4))
+  tasks = List.filled_by(size, at => Size(@task_count + at))
+  @task_count += size
+  var body = List<Statement>()
+  for _ in 0..@rng.between(1, 2) {
+    visit: Statement = :visit(@block(0))
+    body.push(if @rng.below(3) == 0 { visit } else { :rounds(@rng.between(1, 3), [visit]) })
   }
 
-  block
+  Team { tasks, body }
+}
+
+fn Artist.block(edit self, depth: Int) -> List<Statement> {
+  size = @rng.below(8 - 3 * depth)
+  List.filled_by(size, _ => @statement(depth))
+}
+
+fn Artist.statement(edit self, depth: Int) -> Statement {
+  condition = @favorite(condition_count)
+  match @rng.below(if depth < 2 { 12 } else { 10 }) {
+    0..=3 => {
+      store = Store.all[@rng.below(Store.all.size)]
+      :assign(@favorite(counter_count), store, @sum(@operand()))
+    }
+    4..=6 => :wait(condition, @rng.below(3) == 0)
+    7..=8 => :signal(condition)
+    9 => :broadcast(condition)
+    10 => :rounds(@rng.below(3), @block(depth + 1))
+    else => :choose(@formula(0), @block(depth + 1), @block(depth + 1))
+  }
 }
 
 pub fn Sketch.source(self) -> Text {
   var text = ""
-  for counter in 0..counter_count { text.add("counter n{counter} = 0\n") }
+  for at, value in @values { text.add("counter n{at} = {value}\n") }
   for at, formula in @conditions { text.add("condition c{at}: {formula.source()}\n") }
-  for at, body in @tasks { text.add("task t{at} {block_source(body)}\n") }
+  for team in @teams {
+    text.add("task {team.tasks.map(task => "t{task}").join(", ")} {block_source(team.body)}\n")
+  }
+
   text
 }
 
+// Parentheses are written only where they're needed, so the parser has to know what binds first.
 fn Formula.source(self) -> Text {
-  "n{@above} > {@limit}" + if @below is some(below) { " and n{below} < 2" } else { "" }
+  match self {
+    :compare(left, comparison, right) => "{sum_source(left)} {comparison.sign} {sum_source(right)}"
+    :one_of(parts) => parts.map(part => part.source()).join(" or ")
+    :all_of(parts) => parts.map(part => part.enclosed_if(part is :one_of(_))).join(" and ")
+    :opposite(inner) => "not " + inner.enclosed_if(inner is :one_of(_) | :all_of(_))
+  }
+}
+
+fn Formula.enclosed_if(self, is_needed: Bool) -> Text {
+  if is_needed { "({@source()})" } else { @source() }
+}
+
+fn sum_source(terms: [Term]) -> Text {
+  parts = terms.map(term => {
+    sign = if term.is_negative { "-" } else { "+" }
+    match term.operand {
+      :number(number) => "{sign} {number}"
+      :counter(counter) => "{sign} n{counter}"
+    }
+  })
+
+  parts.join(" ").trim_prefix("+ ")
 }
 
 fn block_source(block: [Statement]) -> Text {
@@ -80,11 +167,7 @@ fn block_source(block: [Statement]) -> Text {
     :choose(formula, first, []) => "if {formula.source()} {block_source(first)}"
     :choose(formula, first, second) =>
       "if {formula.source()} {block_source(first)} else {block_source(second)}"
-    :add(counter, amount) => if amount < 0 {
-      "n{counter} -= {-amount}"
-    } else {
-      "n{counter} += {amount}"
-    }
+    :assign(counter, store, terms) => "n{counter} {store.sign} {sum_source(terms)}"
     :wait(condition, retests) => "wait {if retests { "until" } else { "unless" }} c{condition}"
     :signal(condition) => "signal c{condition}"
     :broadcast(condition) => "broadcast c{condition}"

@@ -10,7 +10,13 @@ fn count_wakeups(history: History, kind: Awakening) -> Int {
 test "the totals agree with the plain model" (seed: u64, discipline: Discipline) {
   drawn = Sketch(seed)
   history = model.history(drawn, discipline)
-  summary = summarize(compile(drawn.source()), discipline)
+  compiled = compile(drawn.source())
+  if history.overflow is not none {
+    expect summarize(compiled, discipline) fails
+    return
+  }
+
+  summary = summarize(compiled, discipline)
   expect summary.totals == Totals {
     steps: history.frames.size,
     switches: history.frames.chunks_by(frame => frame.task).size - 1,
@@ -27,9 +33,11 @@ test "the totals agree with the plain model" (seed: u64, discipline: Discipline)
   if discipline is :automatic { expect not summary.stranded.any(group => group.is_true) }
 }
 
-test "the made-up programs often have each kind of wakeup" {
+test "the made-up programs often have each kind of wakeup, and a few overflow" {
   histories = List.filled_by(200, seed => model.history(Sketch(u64(seed)), :signal_and_continue))
   for kind in Awakening.all {
     expect histories.count(history => count_wakeups(history, kind) > 0) >= 40
   }
+
+  expect 5 <= histories.count(history => history.overflow is not none) <= 20
 }
