@@ -18,10 +18,10 @@ test "the first difference is where the plain model's queues first differ" (seed
   expect states.any(run => run.get(at) != states[0].get(at))
   for column, side in difference.sides {
     frames = runs[column]
-    expect side.event?.action == frames.get(at)?.action
+    expect side.event == frames.get(at)?.event
     expect side.monitor.entry.map(turn => turn.task) == frames[min(at, frames.size - 1)].state.entry
 
-    var later = frames[min(at + 1, frames.size)..].map(frame => frame.task)
+    var later = frames[min(at + 1, frames.size)..].map(frame => frame.event.task)
     later.dedup()
     expect side.next_to_run == later.first_items(3)
   }

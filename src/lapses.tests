@@ -19,10 +19,11 @@ fn found(lapse: Lapse) -> Found {
 fn all_lapses(drawn: Sketch, frames: [model.Frame]) -> List<Found> {
   var lapses = List<Found>()
   for signal, frame in frames {
-    :signaled(condition, :handed_to(task) | :readied(task)) = frame.action else continue
+    :signaled(condition, :handed_to(task) | :readied(task)) = frame.event.action else continue
     var wakeup = signal + 1
-    while frames[wakeup].task != task { wakeup += 1 }
-    :woke(_, awakening) = frames[wakeup].action else panic("a signaled task's next step is to wake")
+    while frames[wakeup].event.task != task { wakeup += 1 }
+    :woke(_, awakening) =
+      frames[wakeup].event.action else panic("a signaled task's next step is to wake")
     formula = drawn.conditions[condition]
     delay = frames[signal..wakeup].find_where(later => not model.holds(formula, later.state.values))
       else continue

@@ -73,9 +73,7 @@ test "every step and every queue agrees with the plain model" (seed: u64, discip
   var machine = Machine(compiled, discipline)
   history = model.history(drawn, discipline)
   for frame in history.frames {
-    expect machine.step() is some(event)
-      and event.task == frame.task
-      and event.action == frame.action
+    expect machine.step() == frame.event
     expect machine.monitor.counters.values == frame.state.values
     expect machine.monitor.entry.map(turn => turn.task) == frame.state.entry
     expect machine.monitor.urgent.map(task => task) == frame.state.urgent
@@ -86,9 +84,7 @@ test "every step and every queue agrees with the plain model" (seed: u64, discip
   }
 
   if history.overflow is some(expected) {
-    expect machine.step() fails overflow
-      and overflow.counter == expected.counter
-      and overflow.step == history.frames.size + 1
+    expect machine.step() fails overflow and overflow == expected
   } else {
     expect machine.step() is none
   }

@@ -1,8 +1,8 @@
 // A slow, plain monitor. It has no compiler, masks or remembered answers, and shares only types
 // with the real one.
-import ./machine { Action }
+import ./machine { Action, Event, Overflow }
 import ./monitor { Discipline }
-import ./sketch { Formula, Sketch, Statement, Term, condition_count }
+import ./sketch { Deed, Formula, Sketch, Statement, Term, condition_count }
 
 pub data Nap { task: Size, condition: Size, since: Int }
 
@@ -15,20 +15,22 @@ pub data State {
 }
 
 // A step, and the state after it.
-pub data Frame { task: Size, action: Action, state: State }
+pub data Frame { event: Event, state: State }
 
 pub data History {
   frames: List<Frame> = [],
   rechecks_made: Int = 0,
   rechecks_skipped: Int = 0,
-  overflow: TooLarge? = none,  // If there's one, it ended the run.
+  overflow: Overflow? = none,  // If there's one, it ended the run.
 }
 
-pub data TooLarge { counter: Size }
+data TooLarge { counter: Size }
 
 // Something that a task has yet to do.
-type Chore =
-  | run(Statement)
+data Chore { line: Int, work: Work }
+
+type Work =
+  | run(Deed)
   | leave
   | take_back
   | wake(condition: Size, retests: Bool)
@@ -49,8 +51,14 @@ pub fn history(sketch: Sketch, discipline: Discipline) -> History {
   var model = Model { sketch, discipline, state, chores }
   while (model.state.inside else model.choose_next()) is some(task) {
     model.state.inside = task
-    action = model.act(task) catch overflow { return History { ..model.history, overflow } }
-    model.history.frames.push(Frame { task, action, state: model.state })
+    Chore { line, work } = model.chores[task].remove(0)
+    step = model.history.frames.size + 1
+    action = model.act(task, line, work) catch TooLarge { counter } {
+      return History { ..model.history, overflow: Overflow { discipline, step, line, counter } }
+    }
+
+    event = Event { step, task, line, action }
+    model.history.frames.push(Frame { event, state: model.state })
   }
 
   model.history
@@ -97,10 +105,10 @@ fn names(formula: Formula, counter: Size) -> Bool {
 fn unrolled(block: [Statement]) -> List<Chore> {
   var chores = List<Chore>()
   for statement in block {
-    if statement is :rounds(count, body) {
+    if statement.deed is :rounds(count, body) {
       for _ in 0..count { chores += unrolled(body) }
     } else {
-      chores.push(:run(statement))
+      chores.push(Chore { line: statement.line, work: :run(statement.deed) })
     }
   }
 
@@ -134,10 +142,10 @@ fn Model.count_rechecks(edit self) {
   @changed.clear()
 }
 
-fn Model.act(edit self, task: Size) -> Action {
-  match @chores[task].remove(0) {
-    :run(:visit(body)) => {
-      @chores[task] = unrolled(body) + [Chore.leave] + @chores[task]
+fn Model.act(edit self, task: Size, line: Int, work: Work) -> Action {
+  match work {
+    :run(:visit(body, end_line)) => {
+      @chores[task] = unrolled(body) + [Chore { line: end_line, work: :leave }] + @chores[task]
       :entered
     }
     :run(:rounds(_, _)) => panic("loops are unrolled")
@@ -161,20 +169,22 @@ fn Model.act(edit self, task: Size) -> Action {
     }
     :run(:wait(condition, retests)) => {
       if @is_met(condition) { return :passed(condition) }
-      @nap(task, condition, retests)
+      @nap(task, line, condition, retests)
       :slept(condition)
     }
     :wake(condition, retests) => {
       if @is_met(condition) { return :woke(condition, :held) }
       if not retests { return :woke(condition, :ran_on) }
-      @nap(task, condition, retests)
+      @nap(task, line, condition, retests)
       :woke(condition, :slept_again)
     }
-    :run(:signal(condition)) => @rouse(task, condition, copy @naps_on(condition).first_items(1))
-    :run(:broadcast(condition)) => @rouse(task, condition, @naps_on(condition))
-    :rouse(condition, naps) => @rouse(task, condition, naps.filter(nap => @state.naps.has(nap)))
+    :run(:signal(condition)) =>
+      @rouse(task, line, condition, copy @naps_on(condition).first_items(1))
+    :run(:broadcast(condition)) => @rouse(task, line, condition, @naps_on(condition))
+    :rouse(condition, naps) =>
+      @rouse(task, line, condition, naps.filter(nap => @state.naps.has(nap)))
     :take_back => {
-      if @chores[task][0] is :rouse(_, naps) and not naps.any(nap => @state.naps.has(nap)) {
+      if @chores[task][0].work is :rouse(_, naps) and not naps.any(nap => @state.naps.has(nap)) {
         @chores[task].remove(0)
       }
 
@@ -192,17 +202,20 @@ fn Model.naps_on(self, condition: Size) -> List<Nap> {
   @state.naps.filter(nap => nap.condition == condition)
 }
 
-fn Model.nap(edit self, task: Size, condition: Size, retests: Bool) {
+fn Model.nap(edit self, task: Size, line: Int, condition: Size, retests: Bool) {
   @state.naps.push(Nap { task, condition, since: @history.frames.size })
   @state.inside = none
-  @chores[task].insert(0, :wake(condition, retests))
+  @chores[task].insert(0, Chore { line, work: :wake(condition, retests) })
 }
 
 // Signals the first of these sleepers, and leaves the rest for the task's later steps.
-fn Model.rouse(edit self, task: Size, condition: Size, naps: List<Nap>) -> Action {
+fn Model.rouse(edit self, task: Size, line: Int, condition: Size, naps: List<Nap>) -> Action {
   [first, ..] = naps else return :signaled(condition, :nobody)
   if @discipline is :automatic { return :signaled(condition, :ignored) }
-  if naps.size > 1 { @chores[task].insert(0, :rouse(condition, copy naps[1..])) }
+  if naps.size > 1 {
+    @chores[task].insert(0, Chore { line, work: :rouse(condition, copy naps[1..]) })
+  }
+
   @state.naps.retain(nap => nap != first)
   if @discipline is :signal_and_continue {
     @state.entry.push(first.task)
@@ -211,6 +224,6 @@ fn Model.rouse(edit self, task: Size, condition: Size, naps: List<Nap>) -> Actio
 
   @state.inside = first.task
   @state.urgent.push(task)
-  @chores[task].insert(0, :take_back)
+  @chores[task].insert(0, Chore { line, work: :take_back })
   :signaled(condition, :handed_to(first.task))
 }

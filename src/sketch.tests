@@ -28,8 +28,10 @@ pub type Formula =
   | one_of(List<Formula>)
   | opposite(Formula)
 
-pub type Statement =
-  | visit(List<Statement>)
+pub data Statement { line: Int, deed: Deed }
+
+pub type Deed =
+  | visit(List<Statement>, end_line: Int)
   | rounds(Int, List<Statement>)
   | choose(Formula, List<Statement>, List<Statement>)
   | assign(counter: Size, Store, List<Term>)
@@ -42,7 +44,11 @@ pub data Team { tasks: List<Size>, body: List<Statement> }
 
 pub data Sketch { values: List<Int>, conditions: List<Formula>, teams: List<Team> }
 
-type Artist { rng: random.Rng, task_count: Size = 0 }
+type Artist {
+  rng: random.Rng,
+  task_count: Size = 0,
+  line: Int = counter_count + condition_count + 1,
+}
 
 pub fn Sketch.new(seed: u64) -> Sketch {
   var artist = Artist { rng: random.new(seed) }
@@ -59,7 +65,7 @@ fn Artist.favorite(edit self, count: Int) -> Size { min(@rng.below(count), @rng.
 
 // A few counters start close to overflowing.
 fn Artist.initial_value(edit self) -> Int {
-  match @rng.below(50) {
+  match @rng.below(30) {
     0 => Int.max_value() - @rng.below(3)
     1 => Int.min_value() + @rng.below(3)
     else => @rng.between(-1, 1)
@@ -96,8 +102,10 @@ fn Artist.team(edit self) -> Team {
   @task_count += size
   var body = List<Statement>()
   for _ in 0..@rng.between(1, 2) {
-    visit: Statement = :visit(@block(0))
-    body.push(if @rng.below(3) == 0 { visit } else { :rounds(@rng.between(1, 3), [visit]) })
+    line = @next_line()
+    visit = Statement { line: @next_line(), deed: :visit(@block(0), @next_line()) }
+    rounds = Statement { line, deed: :rounds(@rng.between(1, 3), [visit]) }
+    body.push(if @rng.below(3) == 0 { visit } else { rounds })
   }
 
   Team { tasks, body }
@@ -105,10 +113,16 @@ fn Artist.team(edit self) -> Team {
 
 fn Artist.block(edit self, depth: Int) -> List<Statement> {
   size = @rng.below(8 - 3 * depth)
-  List.filled_by(size, _ => @statement(depth))
+  List.filled_by(size, _ => Statement { line: @next_line(), deed: @deed(depth) })
 }
 
-fn Artist.statement(edit self, depth: Int) -> Statement {
+// A statement may share a line with the one before it, or come after a blank one.
+fn Artist.next_line(edit self) -> Int {
+  @line += @rng.below(3)
+  @line
+}
+
+fn Artist.deed(edit self, depth: Int) -> Deed {
   condition = @favorite(condition_count)
   match @rng.below(if depth < 2 { 12 } else { 10 }) {
     0..=3 => {
@@ -127,11 +141,57 @@ pub fn Sketch.source(self) -> Text {
   var text = ""
   for at, value in @values { text.add("counter n{at} = {value}\n") }
   for at, formula in @conditions { text.add("condition c{at}: {formula.source()}\n") }
+  var page = Page { line: text.count("\n") + 1, text }
   for team in @teams {
-    text.add("task {team.tasks.map(task => "t{task}").join(", ")} {block_source(team.body)}\n")
+    page.text.add(" task {team.tasks.map(task => "t{task}").join(", ")}")
+    page.add_block(team.body)
   }
 
-  text
+  page.text
+}
+
+// The text so far, and the line that it ends on.
+type Page { text: Text, line: Int }
+
+fn Page.move_down_to(edit self, line: Int) {
+  while @line < line {
+    @text.add("\n")
+    @line += 1
+  }
+}
+
+fn Page.add_block(edit self, block: [Statement], end_line: Int = 0) {
+  @text.add(" \{")
+  for statement in block {
+    @move_down_to(statement.line)
+    @text.add(" " + statement.deed.opening())
+    match statement.deed {
+      :visit(body, closing_line) => @add_block(body, closing_line)
+      :rounds(_, body) | :choose(_, body, []) => @add_block(body)
+      :choose(_, first, second) => {
+        @add_block(first)
+        @text.add(" else")
+        @add_block(second)
+      }
+      else => {}
+    }
+  }
+
+  @move_down_to(end_line)
+  @text.add(" }")
+}
+
+// Returns the statement's text, as far as its first block.
+fn Deed.opening(self) -> Text {
+  match self {
+    :visit(_, _) => "enter"
+    :rounds(count, _) => "repeat {count}"
+    :choose(formula, _, _) => "if {formula.source()}"
+    :assign(counter, store, terms) => "n{counter} {store.sign} {sum_source(terms)}"
+    :wait(condition, retests) => "wait {if retests { "until" } else { "unless" }} c{condition}"
+    :signal(condition) => "signal c{condition}"
+    :broadcast(condition) => "broadcast c{condition}"
+  }
 }
 
 // Parentheses are written only where they're needed, so the parser has to know what binds first.
@@ -158,20 +218,4 @@ fn sum_source(terms: [Term]) -> Text {
   })
 
   parts.join(" ").trim_prefix("+ ")
-}
-
-fn block_source(block: [Statement]) -> Text {
-  lines: List<Text> = block.map(statement => match statement {
-    :visit(body) => "enter {block_source(body)}"
-    :rounds(count, body) => "repeat {count} {block_source(body)}"
-    :choose(formula, first, []) => "if {formula.source()} {block_source(first)}"
-    :choose(formula, first, second) =>
-      "if {formula.source()} {block_source(first)} else {block_source(second)}"
-    :assign(counter, store, terms) => "n{counter} {store.sign} {sum_source(terms)}"
-    :wait(condition, retests) => "wait {if retests { "until" } else { "unless" }} c{condition}"
-    :signal(condition) => "signal c{condition}"
-    :broadcast(condition) => "broadcast c{condition}"
-  })
-
-  "\{\n" + lines.join("\n") + "\n}"
 }

@@ -4,7 +4,7 @@ import ./program { compile }
 import ./sketch { Sketch }
 
 fn count_wakeups(history: History, kind: Awakening) -> Int {
-  history.frames.count(frame => frame.action is :woke(_, awakening) and awakening == kind)
+  history.frames.count(frame => frame.event.action is :woke(_, awakening) and awakening == kind)
 }
 
 test "the totals agree with the plain model" (seed: u64, discipline: Discipline) {
@@ -19,8 +19,8 @@ test "the totals agree with the plain model" (seed: u64, discipline: Discipline)
   summary = summarize(compiled, discipline)
   expect summary.totals == Totals {
     steps: history.frames.size,
-    switches: history.frames.chunks_by(frame => frame.task).size - 1,
-    wakeups: history.frames.count(frame => frame.action is :woke(_, _)),
+    switches: history.frames.chunks_by(frame => frame.event.task).size - 1,
+    wakeups: history.frames.count(frame => frame.event.action is :woke(_, _)),
     slept_again: count_wakeups(history, :slept_again),
     ran_on: count_wakeups(history, :ran_on),
     rechecks_made: history.rechecks_made,
@@ -29,7 +29,13 @@ test "the totals agree with the plain model" (seed: u64, discipline: Discipline)
 
   end = history.frames[history.frames.size - 1].state
   expect summary.values == end.values
-  expect summary.stranded.sum(group => group.tasks.size) == end.naps.size
+  groups = List.filled_by(drawn.conditions.size, condition => Stranded {
+    condition,
+    tasks: end.naps.filter(nap => nap.condition == condition).map(nap => nap.task),
+    is_true: model.holds(drawn.conditions[condition], end.values),
+  })
+
+  expect summary.stranded == groups.filter(group => not group.tasks.is_empty())
   if discipline is :automatic { expect not summary.stranded.any(group => group.is_true) }
 }
 
