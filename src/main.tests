@@ -1,5 +1,7 @@
 // These tests run the real main on a simulated machine.
 import server/scenarios { CommandResult, run_command, start_command }
+import ./printout
+import ./sketch { Sketch }
 
 const stolen: [u8] = embed "../examples/stolen.mon"
 const early: [u8] = embed "../examples/early.mon"
@@ -145,6 +147,14 @@ test "a trace lists every step of each run, ahead of the report" with scenarios 
       """
 
     expect run_command("--trace stolen").stdout.ends_with("\n\n" + run_command("stolen").stdout)
+  })
+}
+
+test "all that's printed for a made-up program agrees with the plain model" (seed: u64)
+    with scenarios {
+  drawn = Sketch(seed)
+  with_tool(() => {
+    expect run_command("--trace", input: drawn.source()) == printout.with_trace(drawn)
   })
 }
 

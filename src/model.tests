@@ -1,8 +1,10 @@
 // A slow, plain monitor. It has no compiler, masks or remembered answers, and shares only types
 // with the real one.
+import ./lapses { Lapse }
 import ./machine { Action, Event, Overflow }
 import ./monitor { Discipline }
 import ./sketch { Deed, Formula, Sketch, Statement, Term, condition_count }
+import ./summary { Totals }
 
 pub data Nap { task: Size, condition: Size, since: Int }
 
@@ -14,8 +16,8 @@ pub data State {
   values: List<Int>,
 }
 
-// A step, and the state after it.
-pub data Frame { event: Event, state: State }
+// A step, and the state after it. A task is `waiting` from when it sleeps until it next runs.
+pub data Frame { event: Event, state: State, waiting: List<Size> }
 
 pub data History {
   frames: List<Frame> = [],
@@ -46,7 +48,8 @@ type Model {
 }
 
 pub fn history(sketch: Sketch, discipline: Discipline) -> History {
-  state = State { entry: sketch.teams.flat_map(team => team.tasks), values: sketch.values }
+  tasks = sketch.teams.flat_map(team => team.tasks)
+  state = State { entry: tasks, values: sketch.values }
   chores = sketch.teams.flat_map(team => List.filled(team.tasks.size, unrolled(team.body)))
   var model = Model { sketch, discipline, state, chores }
   while (model.state.inside else model.choose_next()) is some(task) {
@@ -58,10 +61,43 @@ pub fn history(sketch: Sketch, discipline: Discipline) -> History {
     }
 
     event = Event { step, task, line, action }
-    model.history.frames.push(Frame { event, state: model.state })
+    waiting = tasks.filter(other => model.chores[other].first()?.work is some(:wake(_, _)))
+    model.history.frames.push(Frame { event, state: model.state, waiting })
   }
 
   model.history
+}
+
+pub fn History.end(self) -> read Frame { @frames[@frames.size - 1] }
+
+pub fn History.totals(self) -> Totals {
+  Totals {
+    steps: @frames.size,
+    switches: @frames.chunks_by(frame => frame.event.task).size - 1,
+    wakeups: @frames.count(frame => frame.event.action is :woke(_, _)),
+    slept_again: @frames.count(frame => frame.event.action is :woke(_, :slept_again)),
+    ran_on: @frames.count(frame => frame.event.action is :woke(_, :ran_on)),
+    rechecks_made: @rechecks_made,
+    rechecks_skipped: @rechecks_skipped,
+  }
+}
+
+// Finds every lapse by looking through a whole run, and returns them earliest first.
+pub fn all_lapses(sketch: Sketch, frames: [Frame]) -> List<Lapse> {
+  var found = List<Lapse>()
+  for start, frame in frames {
+    :signaled(condition, :handed_to(task) | :readied(task)) = frame.event.action else continue
+    var end = start + 1
+    while frames[end].event.task != task { end += 1 }
+    wakeup = frames[end].event
+    :woke(_, awakening) = wakeup.action else panic("a signaled task's next step is to wake")
+    formula = sketch.conditions[condition]
+    broken =
+      frames[start..end].first_where(later => not holds(formula, later.state.values)) else continue
+    found.push(Lapse { condition, signal: frame.event, cause: broken.event, wakeup, awakening })
+  }
+
+  found.sorted_by(lapse => (lapse.cause.step, lapse.wakeup.step))
 }
 
 pub fn holds(formula: Formula, values: [Int]) -> Bool {

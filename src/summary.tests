@@ -17,17 +17,9 @@ test "the totals agree with the plain model" (seed: u64, discipline: Discipline)
   }
 
   summary = summarize(compiled, discipline)
-  expect summary.totals == Totals {
-    steps: history.frames.size,
-    switches: history.frames.chunks_by(frame => frame.event.task).size - 1,
-    wakeups: history.frames.count(frame => frame.event.action is :woke(_, _)),
-    slept_again: count_wakeups(history, :slept_again),
-    ran_on: count_wakeups(history, :ran_on),
-    rechecks_made: history.rechecks_made,
-    rechecks_skipped: history.rechecks_skipped,
-  }
+  expect summary.totals == history.totals()
 
-  end = history.frames[history.frames.size - 1].state
+  end = history.end().state
   expect summary.values == end.values
   groups = List.filled_by(drawn.conditions.size, condition => Stranded {
     condition,
