@@ -53,6 +53,10 @@ pub fn Machine.step(edit self) -> Event? {
   claim @monitor.discipline == old @monitor.discipline
   claim @monitor.counters.tests == old @monitor.counters.tests
 
+  // A run ends exactly when no task can run, so the entry and urgent queues are then empty.
+  claim (succeeds and result is none) == (old @monitor).is_idle()
+  claim if succeeds and result is none { @monitor.is_idle() }
+
   // While a task is active, no other takes a step. While none is, no counter changes.
   claim if old @monitor.owner is :active(task) {
     if succeeds { result is some(event) and event.task == task }

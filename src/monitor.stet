@@ -55,6 +55,18 @@ spec fn is_owner(owner: Owner, task: Task) -> Bool {
   owner == :active(task) or (owner is :handed(turn) and turn.task == task)
 }
 
+// Nobody has the monitor, is lined up for it, or would be woken by automatic rechecking.
+pub spec fn Monitor.is_idle(self) -> Bool {
+  @owner is :free
+    and @entry.size == 0
+    and @urgent.size == 0
+    and every condition, queue in @sleepers {
+      if @discipline is :automatic and queue.size > 0 {
+        not is_true(@counters.tests[condition], @counters.values)
+      }
+    }
+}
+
 // Every task starts in the entry queue.
 pub fn Monitor.new(
   discipline: Discipline,
@@ -90,6 +102,10 @@ pub fn Monitor.dispatch(edit self) -> Turn? {
   require @owner is not :active(_)
   proved require @owner is not :active(_)
   claim if result is some(turn) { @owner == :active(turn.task) } else { @owner is :free }
+
+  // It gives up exactly when no task can run.
+  claim (result is none) == (old self).is_idle()
+  claim if result is none { @is_idle() }
 
   // Nobody gets in ahead of a task that was handed the monitor, and no counter changes on the way.
   claim if old @owner is :handed(turn) { result == turn }
