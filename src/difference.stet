@@ -2,6 +2,7 @@
 import ./machine { Event, Machine }
 import ./monitor { Discipline, Monitor, Task }
 import ./program { Program }
+import ./run { Run, Stage, nothing_follows_the_end }
 
 const turns_shown = 3
 
@@ -10,15 +11,77 @@ pub data Side { event: Event?, monitor: Monitor, next_to_run: List<Task> }
 
 pub data Difference { step: Int, sides: List<Side> }
 
+// All three disciplines take the same step, or all three runs have ended.
+spec fn agree_at(program: Program, step: Int) -> Bool {
+  handoff = Run { program, discipline: :handoff }.event(step)
+  Run { program, discipline: :signal_and_continue }.event(step) == handoff
+    and Run { program, discipline: :automatic }.event(step) == handoff
+}
+
 // Equal steps lead to equal queues, so only the steps have to be compared.
 pub fn first_difference(program: Program) -> Difference? {
+  // The disciplines differ at the step that's reported, and at no earlier one.
+  claim if succeeds and result is some(found) {
+    not agree_at(program, found.step)
+      and every earlier in 1..found.step { agree_at(program, earlier) }
+  }
+
+  // If none is reported, they never differ.
+  claim if succeeds and result is none {
+    every number: Int { agree_at(program, number) }
+  }
+
+  // Each discipline's side has its own step, and its queues and counters just after that step.
+  claim if succeeds and result is some(found) {
+    found.sides.size == Discipline.all.size and every column, side in found.sides {
+      Run { program, discipline: Discipline.all[column] }.stage(found.step) is some(stage)
+        and side.event == stage.event
+        and identical(side.monitor, stage.machine.monitor)
+    }
+  }
+
   var machines = Discipline.all.map(discipline => Machine(program, discipline))
   var events = List<Event?>.filled(machines.size, none), step = 0
   loop {
+    invariant step >= 0, machines.size == 3, events.size == 3
+    invariant every column in 0..3 {
+      is_at(program, column, step, events[column], machines[column])
+    }
+
+    invariant every earlier in 1..=step { agree_at(program, earlier) }
+
     step += 1
-    for at, edit machine in machines { events[at] = machine.step() }
+    for at, edit machine in machines {
+      invariant every column in 0..3 {
+        is_at(
+          program,
+          column,
+          if column < at { step } else { step - 1 },
+          events[column],
+          machines[column],
+        )
+      }
+
+      invariant every column in 0..at {
+        events[column] is not none or machines[column].monitor.is_idle()
+      }
+
+      events[at] = machine.step()
+    }
+
     if events.any(event => event != events[0]) { break }
-    if events[0] is none { return none }
+    prove agree_at(program, step)
+    if events[0] is none {
+      prove every later: Int {
+        if later > step { agree_at(program, later) }
+      } by {
+        nothing_follows_the_end(Run { program, discipline: :handoff }, step, later)
+        nothing_follows_the_end(Run { program, discipline: :signal_and_continue }, step, later)
+        nothing_follows_the_end(Run { program, discipline: :automatic }, step, later)
+      }
+
+      return none
+    }
   }
 
   var sides = List<Side>()
@@ -28,6 +91,11 @@ pub fn first_difference(program: Program) -> Difference? {
   }
 
   Difference { step, sides }
+}
+
+spec fn is_at(program: Program, column: Int, step: Int, event: Event?, machine: Machine) -> Bool {
+  Discipline.all.get(column) is some(discipline)
+    and identical(Run { program, discipline }.stage(step), Stage { event, machine })
 }
 
 // Runs on, to see which tasks have the next few turns.
