@@ -21,6 +21,23 @@ pub type Action =
 // Steps are counted from 1.
 pub data Event { step: Int, task: Task, line: Int, action: Action }
 
+// The turn that this step promises to a sleeper, if it's a signal that wakes one.
+pub spec fn Action.promised_turn(self) -> Turn? {
+  :signaled(condition, :handed_to(task) | :readied(task)) = self else return none
+  Turn { task, reason: :woken(condition) }
+}
+
+// How a step changes the tasks that were woken and have yet to run. A signal adds one at the
+// back, and only the one at the front can take a step, which is to wake.
+pub spec fn wakes_in_order(was: [Turn], event: Event, now: [Turn]) -> Bool {
+  if event.action is :woke(condition, _) and was.size > 0 {
+    return was[0] == Turn { task: event.task, reason: :woken(condition) } and now == was[1..]
+  }
+
+  was.count(turn => turn.task == event.task) == 0
+    and now == if event.action.promised_turn() is some(promised) { was + [promised] } else { was }
+}
+
 // An assignment's result didn't fit in a counter.
 pub data Overflow { discipline: Discipline, step: Int, line: Int, counter: Counter }
 
@@ -41,6 +58,7 @@ pub type Machine {
 
 pub fn Machine.new(program: Program, discipline: Discipline) -> Machine {
   claim result.monitor.discipline == discipline, result.monitor.counters.tests == program.tests
+  claim result.steps == 0, result.monitor.woken().size == 0
 
   var contexts = program.starts.map(start => Context { at: start })
   for edit context in contexts { context.go_to(program, context.at) }
@@ -53,6 +71,8 @@ pub fn Machine.step(edit self) -> Event? {
   claim @monitor.discipline == old @monitor.discipline
   claim @monitor.counters.tests == old @monitor.counters.tests
 
+  claim if succeeds and result is some(event) { event.step == @steps and @steps == old @steps + 1 }
+
   // A run ends exactly when no task can run, so the entry and urgent queues are then empty.
   claim (succeeds and result is none) == (old @monitor).is_idle()
   claim if succeeds and result is none { @monitor.is_idle() }
@@ -62,6 +82,21 @@ pub fn Machine.step(edit self) -> Event? {
     if succeeds { result is some(event) and event.task == task }
   } else {
     @monitor.counters.values == old @monitor.counters.values
+  }
+
+  // Only an assignment changes a counter, and just as it says.
+  claim if succeeds and result is some(event) {
+    if event.action is :assigned(counter, value) {
+      counter < old @monitor.counters.values.size
+        and @monitor.counters.values == (old @monitor.counters.values).with_item_at(counter, value)
+    } else {
+      @monitor.counters.values == old @monitor.counters.values
+    }
+  }
+
+  // Tasks wake in the order that they were signaled, and none does anything else first.
+  claim if succeeds and result is some(event) {
+    wakes_in_order((old @monitor).woken(), event, @monitor.woken())
   }
 
   // A task that sleeps is last in the queue of the condition that it waits for.
@@ -123,12 +158,14 @@ pub fn Machine.step(edit self) -> Event? {
   }
 
   if @monitor.owner is :active(task) {
+    proof @monitor.woken_once(task)
     line = @program.code[@contexts[task].at].line
     action = @execute(task)
     return @record(task, line, action)
   }
 
   turn = try @monitor.dispatch()
+  proof @monitor.woken_once(turn.task)
   context = @contexts[turn.task]
   line = if turn.reason is :returning { context.last_line } else { @program.code[context.at].line }
   action = @begin(turn)
@@ -171,6 +208,11 @@ fn Machine.begin(edit self, turn: Turn) -> Action {
 // Runs the active task's next instruction.
 fn Machine.execute(edit self, task: Task) -> Action {
   proved require @monitor.owner == :active(task)
+  spec was = (old @monitor).woken()
+  claim if succeeds {
+    result is not :woke(_, _)
+      and @monitor.woken() == if result.promised_turn() is some(turn) { was + [turn] } else { was }
+  }
 
   program = @program
   edit context = @contexts[task]

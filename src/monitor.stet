@@ -46,9 +46,11 @@ pub type Monitor {
         + @finished.count(done => done == task)
       == Int(task < @task_count)
   }
-  // Under automatic rechecking, no signal can line a task up for the monitor.
-  claim if @discipline is :automatic {
-    @owner is not :handed(_) and every turn in @entry.items() { turn.reason is :entering }
+  // Only handoff hands the monitor over, and only signal-and-continue puts a woken task in the
+  // entry queue. So under automatic rechecking, no signal can line a task up for the monitor.
+  claim if @owner is :handed(turn) { @discipline is :handoff and turn.reason is :woken(_) }
+  claim if @discipline is not :signal_and_continue {
+    every turn in @entry.items() { turn.reason is :entering }
   }
 
 spec fn is_owner(owner: Owner, task: Task) -> Bool {
@@ -65,6 +67,16 @@ pub spec fn Monitor.is_idle(self) -> Bool {
         not is_true(@counters.tests[condition], @counters.values)
       }
     }
+}
+
+// The tasks that a signal has woken and that have yet to run, in the order that they will.
+pub spec fn Monitor.woken(self) -> [Turn] {
+  if @owner is :handed(turn) { return [turn] }
+  @entry.items().filter(turn => turn.reason is :woken(_))
+}
+
+pub proof fn Monitor.woken_once(self, task: Task) {
+  claim @woken().count(turn => turn.task == task) + Int(@owner == :active(task)) <= 1
 }
 
 // Every task starts in the entry queue.
