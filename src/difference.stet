@@ -44,6 +44,7 @@ pub fn first_difference(program: Program) -> Difference? {
   var events = List<Event?>.filled(machines.size, none), step = 0
   loop {
     invariant step >= 0, machines.size == 3, events.size == 3
+    invariant step == 0 or every event in events { event is not none }
     invariant every column in 0..3 {
       is_at(program, column, step, events[column], machines[column])
     }

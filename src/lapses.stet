@@ -1,9 +1,13 @@
 // Watches a run for lapses. A signal tells a sleeper that its condition is true, and a lapse is the
 // first step from then until the sleeper runs after which it isn't.
+part proofs/lapses
+
 import ./counters { Condition, Counters }
+import ./expression { is_true }
 import ./machine { Awakening, Event }
-import ./monitor { Task }
+import ./monitor { Task, Turn }
 import ./program { Program }
+import ./run { Run, nothing_follows_the_end }
 
 // The cause is the signal itself if the condition was false even then.
 pub data Lapse {
@@ -14,6 +18,51 @@ pub data Lapse {
   awakening: Awakening,
 }
 
+// The signal at step `start` woke a task that still hasn't run after `step`, when its condition is
+// false.
+pub spec fn is_broken_at(run: Run, start: Int, step: Int) -> Bool {
+  run.event(start) is some(signal)
+    and signal.action is :signaled(condition, :handed_to(task) | :readied(task))
+    and start <= step
+    and run.reaches(step)
+    and run.rests(task, start, step)
+    and not run.is_met(condition, step)
+}
+
+// The run has these three steps. The wakeup is the signaled task's next, and the cause is the first
+// in between after which the condition is false.
+pub spec fn is_lapse(run: Run, lapse: Lapse) -> Bool {
+  Lapse { condition, signal, cause, wakeup, awakening } = lapse
+  run.has(signal)
+    and run.has(cause)
+    and run.has(wakeup)
+    and signal.step <= cause.step < wakeup.step
+    and signal.action.promised_turn() == Turn { task: wakeup.task, reason: :woken(condition) }
+    and wakeup.action == :woke(condition, awakening)
+    and run.rests(wakeup.task, signal.step, wakeup.step - 1)
+    and not run.is_met(condition, cause.step)
+    and every step in signal.step..cause.step { run.is_met(condition, step) }
+}
+
+pub spec type Kind = any_lapse | harmful
+
+// Of the run's lapses of this kind, this is the first. It's none only if there are none.
+pub spec fn is_first(run: Run, kind: Kind, found: Lapse?) -> Bool {
+  if found is some(lapse) and not (is_lapse(run, lapse) and lapse.is_of(kind)) { return false }
+  every other: Lapse {
+    if is_lapse(run, other) and other.is_of(kind) {
+      found is some(first) and first.is_no_later_than(other)
+    }
+  }
+}
+
+spec fn Lapse.is_of(self, kind: Kind) -> Bool { kind is :any_lapse or @awakening is :ran_on }
+
+spec fn Lapse.is_no_later_than(self, other: Lapse) -> Bool {
+  @cause.step < other.cause.step
+    or (@cause.step == other.cause.step and @wakeup.step <= other.wakeup.step)
+}
+
 data Promise { signal: Event, broken_by: Event? = none }
 
 pub type Watch {
@@ -21,6 +70,28 @@ pub type Watch {
   unbroken: List<Deque<Task>>,  // For each condition, these are in the order that they'll run.
   pub readonly first: Lapse? = none,
   pub readonly first_ran_on: Lapse? = none,  // The first whose task went on without its condition.
+}
+  // A condition's queue has just the tasks whose promise of it is unbroken, oldest promise first.
+  claim every condition, queue in @unbroken {
+    every task: Task {
+      queue.items().has(task) == is_unbroken(@promises, task, condition)
+    }
+  }
+  claim every queue in @unbroken {
+    every later in 0..queue.size {
+      every earlier in 0..later {
+        signal_step(@promises, queue.items()[earlier])
+          < signal_step(@promises, queue.items()[later])
+      }
+    }
+  }
+
+// It has been given the run's steps up to this one.
+pub spec fn Watch.has_seen(self, run: Run, step: Int) -> Bool {
+  @unbroken.size == run.program.tests.size
+    and @first == kept_lapse(run, :any_lapse, step)
+    and @first_ran_on == kept_lapse(run, :harmful, step)
+    and every task, promise in @promises { promise == open_promise(run, task, step) }
 }
 
 pub fn Watch.new(program: Program) -> Watch {
@@ -31,14 +102,30 @@ pub fn Watch.new(program: Program) -> Watch {
 }
 
 // Takes each step in turn, with the counters as it left them.
-pub fn Watch.observe(edit self, event: Event, counters: Counters) {
+pub fn Watch.observe(edit self, event: Event, counters: Counters, run: ProofOnly<Run>) {
+  proved require run.has(event), @has_seen(run, event.step - 1)
+  proved require every condition: Int {
+    is_met(counters, condition) == run.is_met(condition, event.step)
+  }
+
+  claim @has_seen(run, event.step)
+
+  proof run.step_is_orderly(event.step)
+  proof @is_ready_for(run, event)
   match event.action {
     :signaled(condition, :handed_to(task) | :readied(task)) => {
       @promises[task] = Promise { signal: event }
       @unbroken[condition].push_back(task)
       @check(condition, event, counters)
     }
-    :assigned(_, _) => for condition in 0..@unbroken.size { @check(condition, event, counters) }
+    :assigned(_, _) => for condition in 0..@unbroken.size {
+      invariant @promises.size == old @promises.size, @unbroken.size == old @unbroken.size
+      invariant every task, was in old @promises {
+        @promises[task] == checked(was, 0, condition, event, counters)
+      }
+
+      @check(condition, event, counters)
+    }
     :woke(condition, awakening) => @settle(condition, event, awakening)
     else => {}
   }
@@ -46,17 +133,37 @@ pub fn Watch.observe(edit self, event: Event, counters: Counters) {
 
 // This is the observer's test and not the monitor's, so it doesn't count as a recheck.
 fn Watch.check(edit self, condition: Condition, event: Event, counters: Counters) {
+  claim @promises.size == old @promises.size, @unbroken.size == old @unbroken.size
+  claim every task, was in old @promises {
+    @promises[task] == checked(was, condition, condition + 1, event, counters)
+  }
+
   if @unbroken[condition].is_empty() or counters.tests[condition].evaluate(counters.values) {
     return
   }
 
+  spec queue = @unbroken[condition].items()
+  spec var done = 0
   while @unbroken[condition].pop_front() is some(task) {
+    invariant @promises.size == old @promises.size, @unbroken.size == old @unbroken.size
+    invariant every other in 0..@unbroken.size {
+      other == condition or @unbroken[other].items() == (old @unbroken)[other].items()
+    }
+
+    invariant 0 <= done <= queue.size and @unbroken[condition].items() == queue[done..]
+    invariant every other, was in old @promises {
+      @promises[other] == if queue[..done].has(other) { broken(was, event) } else { was }
+    }
+
+    spec done += 1
     edit promise = @promises[task] else panic("a signaled task has a promise until it runs")
     promise.broken_by = event
   }
 }
 
 fn Watch.settle(edit self, condition: Condition, wakeup: Event, awakening: Awakening) {
+  proved require @is_next(wakeup.task, condition)
+
   // Automatic rechecking wakes a task with no signal.
   promise = @promises[wakeup.task].take() else return
   cause = promise.broken_by else {

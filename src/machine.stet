@@ -75,7 +75,7 @@ pub fn Machine.step(edit self) -> Event? {
 
   // A run ends exactly when no task can run, so the entry and urgent queues are then empty.
   claim (succeeds and result is none) == (old @monitor).is_idle()
-  claim if succeeds and result is none { @monitor.is_idle() }
+  claim if succeeds and result is none { @monitor.is_idle() and @steps == old @steps }
 
   // While a task is active, no other takes a step. While none is, no counter changes.
   claim if old @monitor.owner is :active(task) {

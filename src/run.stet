@@ -1,7 +1,8 @@
 // A program's whole run under one discipline, for claims to speak of. Nothing stores a run: step n
 // is whatever the real machine does on the nth call of `step`.
-import ./machine { Event, Machine }
-import ./monitor { Discipline }
+import ./expression { is_true }
+import ./machine { Event, Machine, wakes_in_order }
+import ./monitor { Discipline, Task, Turn }
 import ./program { Program }
 
 pub spec data Run { program: Program, discipline: Discipline }
@@ -9,13 +10,37 @@ pub spec data Run { program: Program, discipline: Discipline }
 // A step, and the machine just after it. There's no event at the start, or once the run has ended.
 pub data Stage { event: Event?, machine: Machine }
 
-// There's no stage from an overflow on.
+// There's no stage after the one that finds the run ended, or from an overflow on.
 pub spec fn Run.stage(self, step: Int) -> Stage? {
   if step <= 0 { return first_stage(@program, @discipline) }
-  if @stage(step - 1) is some(earlier) { next_stage(earlier.machine) } else { none }
+  earlier = try @stage(step - 1)
+  if step > 1 and earlier.event is none { none } else { next_stage(earlier.machine) }
 }
 
 pub spec fn Run.event(self, step: Int) -> Event? { @stage(step)?.event }
+
+pub spec fn Run.has(self, event: Event) -> Bool { @event(event.step) == event }
+
+// The run takes at least this many steps.
+pub spec fn Run.reaches(self, step: Int) -> Bool {
+  if step == 0 { @stage(0) is not none } else { @event(step) is not none }
+}
+
+// The condition is true just after the step.
+pub spec fn Run.is_met(self, condition: Int, step: Int) -> Bool {
+  @program.tests.get(condition) is some(formula)
+    and @stage(step) is some(stage)
+    and is_true(formula, stage.machine.monitor.counters.values)
+}
+
+// The task takes none of the steps after `start`, up to and including `end`.
+pub spec fn Run.rests(self, task: Int, start: Int, end: Int) -> Bool {
+  every step in start + 1..=end { not (@event(step) is some(event) and event.task == task) }
+}
+
+pub spec fn Run.woken(self, step: Int) -> [Turn] {
+  if @stage(step) is some(stage) { stage.machine.monitor.woken() } else { [] }
+}
 
 pub spec fn Run.has_ended_by(self, step: Int) -> Bool {
   @stage(step) is some(stage) and stage.machine.monitor.is_idle()
@@ -38,4 +63,33 @@ pub proof fn nothing_follows_the_end(run: Run, end: Int, later: Int) {
   claim run.stage(later) is none or run.has_ended_by(later)
 
   if later > end + 1 { nothing_follows_the_end(run, end, later - 1) }
+}
+
+// What `Machine.step` claims of one step, in terms of the run.
+pub proof fn Run.step_is_orderly(self, step: Int) {
+  require @event(step) is not none
+  claim step > 0, @reaches(step - 1)
+  claim if @event(step) is some(event) {
+    event.step == step and wakes_in_order(@woken(step - 1), event, @woken(step))
+  }
+
+  claim every condition: Int {
+    if @event(step) is some(event) and event.action is not :assigned(_, _) {
+      @is_met(condition, step) == @is_met(condition, step - 1)
+    }
+  }
+
+  claim every task: Task { @woken(step).count(turn => turn.task == task) <= 1 } by {
+    if @stage(step) is some(stage) { stage.machine.monitor.woken_once(task) }
+  }
+
+  @steps_are_counted(step - 1)
+}
+
+proof fn Run.steps_are_counted(self, step: Int) {
+  require @reaches(step)
+  decreases step
+  claim @stage(step)?.machine.steps == step
+
+  if step > 0 { @steps_are_counted(step - 1) }
 }

@@ -1,9 +1,10 @@
 // Runs a program to its end under one discipline, and keeps what the report needs.
 import ./counters { Condition }
-import ./lapses { Lapse, Watch }
+import ./lapses { Lapse, Watch, is_broken_at, is_first }
 import ./machine { Event, Machine }
 import ./monitor { Discipline, Monitor, Task }
 import ./program { Program }
+import ./run { Run }
 
 pub data Totals {
   steps: Int = 0,
@@ -28,14 +29,38 @@ pub data Summary {
 }
 
 pub fn summarize(program: Program, discipline: Discipline) -> Summary {
+  spec run = Run { program, discipline }
+
+  // The lapses that it reports really happened, and are the first.
+  claim if succeeds {
+    is_first(run, :any_lapse, result.first_lapse) and is_first(run, :harmful, result.first_ran_on)
+  }
+
+  // No woken task's condition is false before the step that it reports, or ever if it reports none.
+  claim every start: Int {
+    every step: Int {
+      if succeeds and is_broken_at(run, start, step) {
+        result.first_lapse is some(lapse) and lapse.cause.step <= step
+      }
+    }
+  }
+
   var machine = Machine(program, discipline), watch = Watch(program)
   var totals = Totals {}, last_task: Task? = none
   while machine.step() is some(event) {
+    invariant run.reaches(machine.steps), identical(run.stage(machine.steps)?.machine, machine)
+    invariant machine.monitor.counters.tests == program.tests, machine.steps >= 0
+    invariant watch.has_seen(run, machine.steps)
+
     if last_task is some(last) and last != event.task { totals.switches += 1 }
     last_task = event.task
     totals.count_wakeup(event)
-    watch.observe(event, machine.monitor.counters)
+    watch.observe(event, machine.monitor.counters, proof_only(run))
   }
+
+  proof watch.has_the_first(run, :any_lapse, machine.steps)
+  proof watch.has_the_first(run, :harmful, machine.steps)
+  proof watch.has_missed_nothing(run, machine.steps)
 
   counters = machine.monitor.counters
   totals.steps = machine.steps
