@@ -68,14 +68,20 @@ pub fn Machine.new(program: Program, discipline: Discipline) -> Machine {
 
 // Takes the next step, or returns none if no task can run.
 pub fn Machine.step(edit self) -> Event? {
-  claim @monitor.discipline == old @monitor.discipline
+  claim @monitor.discipline == old @monitor.discipline,
+    @monitor.task_count == old @monitor.task_count
   claim @monitor.counters.tests == old @monitor.counters.tests
 
   claim if succeeds and result is some(event) { event.step == @steps and @steps == old @steps + 1 }
 
   // A run ends exactly when no task can run, so the entry and urgent queues are then empty.
   claim (succeeds and result is none) == (old @monitor).is_idle()
-  claim if succeeds and result is none { @monitor.is_idle() and @steps == old @steps }
+  claim if succeeds and result is none {
+    @monitor.is_idle()
+      and @steps == old @steps
+      and identical(@monitor.sleepers, old @monitor.sleepers)
+      and @monitor.finished == old @monitor.finished
+  }
 
   // While a task is active, no other takes a step. While none is, no counter changes.
   claim if old @monitor.owner is :active(task) {

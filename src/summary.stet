@@ -1,5 +1,6 @@
 // Runs a program to its end under one discipline, and keeps what the report needs.
 import ./counters { Condition }
+import ./expression
 import ./lapses { Lapse, Watch, is_broken_at, is_first }
 import ./machine { Event, Machine }
 import ./monitor { Discipline, Monitor, Task }
@@ -45,11 +46,34 @@ pub fn summarize(program: Program, discipline: Discipline) -> Summary {
     }
   }
 
+  // It runs until no task can, and reports the counters and the sleepers that are left.
+  claim if succeeds {
+    run.reaches(result.totals.steps)
+      and run.stage(result.totals.steps)?.machine.monitor is some(end)
+      and end.is_idle()
+      and result.values == end.counters.values
+      and lists_sleepers(result.stranded, end)
+  }
+
+  // A task is called asleep forever, and just once, exactly if it hasn't finished.
+  claim if succeeds and run.stage(result.totals.steps)?.machine.monitor is some(end) {
+    every task in 0..program.starts.size {
+      times_listed(result.stranded, task) + end.finished.count(done => done == task) == 1
+    }
+  }
+
+  // Automatic rechecking never loses a wakeup.
+  claim if succeeds and discipline is :automatic {
+    every group in result.stranded { not group.is_true }
+  }
+
   var machine = Machine(program, discipline), watch = Watch(program)
   var totals = Totals {}, last_task: Task? = none
   while machine.step() is some(event) {
     invariant run.reaches(machine.steps), identical(run.stage(machine.steps)?.machine, machine)
     invariant machine.monitor.counters.tests == program.tests, machine.steps >= 0
+    invariant machine.monitor.discipline == discipline,
+      machine.monitor.task_count == program.starts.size
     invariant watch.has_seen(run, machine.steps)
 
     if last_task is some(last) and last != event.task { totals.switches += 1 }
@@ -86,9 +110,37 @@ fn Totals.count_wakeup(edit self, event: Event) {
   }
 }
 
+// Each group is all of one condition's sleepers, in order, with whether that condition is true.
+spec fn lists_sleepers(groups: [Stranded], monitor: Monitor) -> Bool {
+  every group in groups {
+    monitor.sleepers.get(group.condition) is some(queue)
+      and queue.size > 0
+      and group.tasks == queue.items().map(sleeper => sleeper.task)
+      and group.is_true
+        == expression.is_true(monitor.counters.tests[group.condition], monitor.counters.values)
+  }
+}
+
+spec fn times_listed(groups: [Stranded], task: Int) -> Int {
+  groups.sum(group => group.tasks.count(listed => listed == task))
+}
+
 fn stranded(monitor: Monitor) -> List<Stranded> {
+  claim lists_sleepers(result, monitor)
+  claim every task: Task {
+    times_listed(result, task)
+      == monitor.sleepers.sum(queue => queue.items().count(sleeper => sleeper.task == task))
+  }
+
   var groups = List<Stranded>()
   for condition, queue in monitor.sleepers {
+    invariant lists_sleepers(groups, monitor)
+    invariant every task: Task {
+      times_listed(groups, task) == monitor.sleepers[..condition].sum(
+        earlier => earlier.items().count(sleeper => sleeper.task == task)
+      )
+    }
+
     if queue.is_empty() { continue }
     is_true = monitor.counters.tests[condition].evaluate(monitor.counters.values)
     groups.push(Stranded { condition, tasks: queue.map(sleeper => sleeper.task), is_true })
