@@ -1,7 +1,7 @@
 // Runs a program's tasks through a monitor, one step at a time.
 import ./counters { Condition }
-import ./expression { Counter, is_true }
-import ./monitor { Discipline, Monitor, Signaled, Task, Turn }
+import ./expression { Counter, is_true, total }
+import ./monitor { Discipline, Monitor, Signaled, Task, Turn, is_among }
 import ./program { Address, Operation, Program }
 
 // What a woken task found. If its condition was false, it either `ran_on` or `slept_again`.
@@ -103,6 +103,31 @@ pub fn Machine.step(edit self) -> Event? {
   // Tasks wake in the order that they were signaled, and none does anything else first.
   claim if succeeds and result is some(event) {
     wakes_in_order((old @monitor).woken(), event, @monitor.woken())
+  }
+
+  // A step fails only on an assignment whose exact result doesn't fit in a counter.
+  claim if fails {
+    old @monitor.owner is :active(task)
+      and (old @contexts).get(task) is some(context)
+      and @program.code.get(context.at)?.operation is some(:assign(_, sum))
+      and not (Int.min_value() <= total(sum, old @monitor.counters.values) <= Int.max_value())
+  }
+
+  // A task gets past a `wait` if its condition is true, and otherwise sleeps.
+  claim if succeeds
+      and result is some(event)
+      and event.action is :passed(condition) | :slept(condition) {
+    @monitor.counters.tests.get(condition) is some(formula)
+      and (event.action is :passed(_)) == is_true(formula, @monitor.counters.values)
+  }
+
+  // A task that's asleep takes no step, unless automatic rechecking wakes it for its own condition.
+  claim every condition, queue in old @monitor.sleepers {
+    if succeeds and result is some(event) and is_among(event.task, queue) {
+      @monitor.discipline is :automatic
+        and event.action is :woke(found, :held)
+        and found == condition
+    }
   }
 
   // A task that sleeps is last in the queue of the condition that it waits for.

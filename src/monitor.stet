@@ -57,6 +57,10 @@ spec fn is_owner(owner: Owner, task: Task) -> Bool {
   owner == :active(task) or (owner is :handed(turn) and turn.task == task)
 }
 
+pub spec fn is_among(task: Task, queue: Deque<Sleeper>) -> Bool {
+  queue.items().count(sleeper => sleeper.task == task) > 0
+}
+
 // Nobody has the monitor, is lined up for it, or would be woken by automatic rechecking.
 pub spec fn Monitor.is_idle(self) -> Bool {
   @owner is :free
@@ -123,6 +127,13 @@ pub fn Monitor.dispatch(edit self) -> Turn? {
   claim if old @owner is :handed(turn) { result == turn }
   claim @counters.values == old @counters.values
 
+  // Only automatic rechecking lets a sleeper in, and it says which condition that task slept on.
+  claim every condition, queue in old @sleepers {
+    if result is some(turn) and is_among(turn.task, queue) {
+      @discipline is :automatic and turn.reason is :woken(found) and found == condition
+    }
+  }
+
   // Under automatic rechecking, a task is only woken if its condition is true.
   claim if @discipline is :automatic and result is some(turn) and turn.reason is :woken(condition) {
     condition < @counters.tests.size and is_true(@counters.tests[condition], @counters.values)
@@ -154,6 +165,7 @@ pub fn Monitor.dispatch(edit self) -> Turn? {
   }
 
   @owner = :active(turn.task)
+  prove every queue in @sleepers { not is_among(turn.task, queue) }
   turn
 }
 
