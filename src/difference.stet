@@ -63,15 +63,10 @@ pub fn first_difference(program: Program) -> Difference? {
         )
       }
 
-      invariant every column in 0..at {
-        events[column] is not none or machines[column].monitor.is_idle()
-      }
-
       events[at] = machine.step()
     }
 
     if events.any(event => event != events[0]) { break }
-    prove agree_at(program, step)
     if events[0] is none {
       prove every later: Int {
         if later > step { agree_at(program, later) }

@@ -119,7 +119,6 @@ pub fn Watch.observe(edit self, event: Event, counters: Counters, run: ProofOnly
       @check(condition, event, counters)
     }
     :assigned(_, _) => for condition in 0..@unbroken.size {
-      invariant @promises.size == old @promises.size, @unbroken.size == old @unbroken.size
       invariant every task, was in old @promises {
         @promises[task] == checked(was, 0, condition, event, counters)
       }

@@ -82,14 +82,4 @@ pub proof fn Run.step_is_orderly(self, step: Int) {
   claim every task: Task { @woken(step).count(turn => turn.task == task) <= 1 } by {
     if @stage(step) is some(stage) { stage.machine.monitor.woken_once(task) }
   }
-
-  @steps_are_counted(step - 1)
-}
-
-proof fn Run.steps_are_counted(self, step: Int) {
-  require @reaches(step)
-  decreases step
-  claim @stage(step)?.machine.steps == step
-
-  if step > 0 { @steps_are_counted(step - 1) }
 }

@@ -134,7 +134,6 @@ fn stranded(monitor: Monitor) -> List<Stranded> {
 
   var groups = List<Stranded>()
   for condition, queue in monitor.sleepers {
-    invariant lists_sleepers(groups, monitor)
     invariant every task: Task {
       times_listed(groups, task) == monitor.sleepers[..condition].sum(
         earlier => earlier.items().count(sleeper => sleeper.task == task)

@@ -166,10 +166,8 @@ proof fn Watch.is_ready_for(self, run: Run, event: Event) {
     }
   } by {
     oldest_promise_is_next(run, task, event.step)
-    open_promise_is_real(run, task, event.step - 1)
   }
 
-  run.step_is_orderly(event.step)
   oldest_promise_is_next(run, event.task, event.step)
   prove every task, held in @promises {
     if held is some(promise) and open_promise(run, event.task, event.step - 1) is some(own) {
@@ -186,7 +184,6 @@ proof fn promise_stays_open(run: Run, task: Task, start: Int, step: Int) {
   decreases step
   claim open_promise(run, task, step) is some(promise) and promise.signal == run.event(start)
 
-  run.step_is_orderly(step)
   if step > start {
     promise_stays_open(run, task, start, step - 1)
     oldest_promise_is_next(run, task, step)
@@ -197,7 +194,6 @@ proof fn lapse_is_settled(run: Run, lapse: Lapse) {
   require is_lapse(run, lapse)
   claim settled_lapse(run, lapse.wakeup.step) == lapse
 
-  run.step_is_orderly(lapse.wakeup.step)
   promise_stays_open(run, lapse.wakeup.task, lapse.signal.step, lapse.wakeup.step - 1)
   open_promise_is_real(run, lapse.wakeup.task, lapse.wakeup.step - 1)
 }
@@ -222,7 +218,6 @@ proof fn kept_lapse_is_earliest(run: Run, kind: Kind, other: Lapse, step: Int) {
   decreases step
   claim kept_lapse(run, kind, step) is some(kept) and kept.is_no_later_than(other)
 
-  run.step_is_orderly(step)
   if other.wakeup.step < step {
     kept_lapse_is_earliest(run, kind, other, step - 1)
   } else {
@@ -239,12 +234,10 @@ proof fn breach_is_remembered(run: Run, task: Task, start: Int, breach: Int, ste
   claim (kept_lapse(run, :any_lapse, step) is some(kept) and kept.cause.step <= breach)
     or (open_promise(run, task, step)?.broken_by is some(cause) and cause.step <= breach)
 
-  run.step_is_orderly(step)
   if breach < step {
     breach_is_remembered(run, task, start, breach, step - 1)
     oldest_promise_is_next(run, task, step)
   } else {
-    run.step_is_orderly(start)
     promise_stays_open(run, task, start, step)
     open_promise_is_real(run, task, step)
   }
