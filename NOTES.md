@@ -21,6 +21,8 @@ SPEC.md is a brief, and leaves these open. Each has the answer that the program 
 5. With automatic rechecking, no eligible waiter is overlooked when the monitor falls free, though
    only the conditions that read a changed counter are rechecked.
 6. What's reported as first is first: no earlier step differs, and no assumption broke earlier.
+7. A signal, or a step of a broadcast, finds nobody only if nobody sleeps on its condition.
+8. A run ends only when no task can run, so each task has then finished or is asleep forever.
 
 ## Other rules
 - A signal wakes a sleeper even if its condition is false. That's reported as an assumption that was

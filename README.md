@@ -96,8 +96,35 @@ These hold for every compiled program, at each step of a run.
   that the signaler left.
 - With automatic rechecking, a task resumes only when its condition is true. When the monitor is
   free and any sleeper's condition is true, such a sleeper gets it, so the masks overlook nobody.
+- A task gets past a `wait` without sleeping only if its condition is true, and sleeps there only if
+  it's false. Asleep, it takes no step until it's woken.
+- A signal, or a step of a broadcast, finds nobody only if nobody sleeps on its condition. Otherwise
+  it wakes the first in that queue, unless automatic rechecking ignores it. Signaled tasks run in
+  the order that they were signaled.
+- A run ends exactly when the monitor is free, the entry and urgent queues are empty, and automatic
+  rechecking has nobody to wake. It fails only on an assignment that doesn't fit in 64 bits.
 
-The rest is only tested. On made-up programs, a plain model checks each step, the order of the
-queues, the totals, that the masks save the rechecks that they should, and that the first difference
-and the first broken assumption really are first. Examples check the parser and the report's words.
-A counter's overflow is checked at run time.
+These hold for the findings that the report is written from.
+- The disciplines take different steps at the first difference, and the same ones before it. If none
+  is found, there's none. Each one's queues and counters are those just after that step.
+- The first broken assumption really happened, and no woken task's condition was false any earlier.
+  If none is found, there's none. The first that does harm is likewise the first on which a task ran
+  on, and a tie goes to the task that runs first.
+- The tasks that are asleep forever are just those that hadn't finished when the run ended. Each is
+  listed once, under its own condition, which is rightly called true or false. Under automatic
+  rechecking it's always false. The final counters are those at the run's end.
+
+The proofs start from the compiled instructions and stop at those findings. They're about the one
+fixed schedule, and don't show that the command never panics, or that it comes to an end.
+
+The rest is only tested. On made-up programs that use every kind of statement, sum and test, a plain
+model checks each step and its line, the queues after it, and every byte that `--trace` and the
+report print. That covers what the proofs leave out:
+- that the text is compiled rightly, and that a task follows its code and finishes only at its end
+- the rest of the queues' order, and whom a broadcast wakes
+- that the queues don't differ before the steps do, and who runs next
+- the totals, and that the masks save the rechecks that they should
+- that there's a report unless a counter overflows, and that it says what was found
+
+Examples check the parser's complaints and the exit codes. A counter's overflow is checked at run
+time.
