@@ -63,6 +63,16 @@ test "a harmless lapse doesn't hide a later one that does harm" with scenarios {
   })
 }
 
+test "a signal that leaves its task asleep forever isn't called harmless" with scenarios {
+  input = early.utf8_lossy().replace("wait unless", "wait until")
+  with_tool(() => {
+    output = run_command("", input: input).stdout
+    expect output.contains("handoff: ann on filled, which is true: a wakeup was lost\n")
+    expect output.lines().first_where(line => line.contains("ann wakes, sleeps again"))
+      == "    step 5  line 7   ann wakes, sleeps again  `wait until` tests again, but the signal is spent"
+  })
+}
+
 test "the queues are shown side by side at the first difference" with scenarios {
   with_tool(() => {
     expect section("stolen", "FIRST DIFFERENCE") == """
