@@ -27,8 +27,10 @@ SPEC.md is a brief, and leaves these open. Each has the answer that the program 
 ## Other rules
 - A signal wakes a sleeper even if its condition is false. That's reported as an assumption that was
   already false.
-- If the first broken assumption does no harm, the first on which a task runs on is shown too. When
-  one step breaks several, the one shown is that of the task that runs first.
+- If no task runs on the first broken assumption, the first that a task does run on is shown too.
+  When one step breaks several, the one shown is that of the task that runs first.
+- A broken assumption is only called harmless if it's true again when the task wakes. A task that
+  goes back to sleep has used up its signal, and may never get another.
 - A step is one assignment, `if`, `wait` or `signal`, or entering, leaving, waking or taking the
   monitor back. `repeat` takes none.
 - A `broadcast` signals each task that was asleep when it began and still is, with a step for each.

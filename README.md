@@ -108,8 +108,8 @@ These hold for the findings that the report is written from.
 - The disciplines take different steps at the first difference, and the same ones before it. If none
   is found, there's none. Each one's queues and counters are those just after that step.
 - The first broken assumption really happened, and no woken task's condition was false any earlier.
-  If none is found, there's none. The first that does harm is likewise the first on which a task ran
-  on, and a tie goes to the task that runs first.
+  If none is found, there's none. The same goes for the first that a task runs on. A tie goes to the
+  task that runs first.
 - The tasks that are asleep forever are just those that hadn't finished when the run ended. Each is
   listed once, under its own condition, which is rightly called true or false. Under automatic
   rechecking it's always false. The final counters are those at the run's end.

@@ -44,7 +44,7 @@ pub spec fn is_lapse(run: Run, lapse: Lapse) -> Bool {
     and every step in signal.step..cause.step { run.is_met(condition, step) }
 }
 
-pub spec type Kind = any_lapse | harmful
+pub spec type Kind = any_lapse | ran_on
 
 // Of the run's lapses of this kind, this is the first. It's none only if there are none.
 pub spec fn is_first(run: Run, kind: Kind, found: Lapse?) -> Bool {
@@ -90,7 +90,7 @@ pub type Watch {
 pub spec fn Watch.has_seen(self, run: Run, step: Int) -> Bool {
   @unbroken.size == run.program.tests.size
     and @first == kept_lapse(run, :any_lapse, step)
-    and @first_ran_on == kept_lapse(run, :harmful, step)
+    and @first_ran_on == kept_lapse(run, :ran_on, step)
     and every task, promise in @promises { promise == open_promise(run, task, step) }
 }
 

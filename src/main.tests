@@ -48,7 +48,7 @@ test "a broken assumption is traced from the signal to the wakeup" with scenario
   })
 }
 
-test "a harmless lapse doesn't hide a later one that does harm" with scenarios {
+test "a lapse that's caught doesn't hide a later one that a task runs on" with scenarios {
   input = `
     counter n = 0 condition c: n > 0
     task careful { enter { wait until c } }
@@ -59,7 +59,7 @@ test "a harmless lapse doesn't hide a later one that does harm" with scenarios {
   with_tool(() => {
     output = run_command("", input: input).stdout
     expect output.contains("continue: careful assumes c, which stops being true at step 8\n")
-    expect output.contains("does harm: hasty assumes c, which is already false at step 9\n")
+    expect output.contains("runs on: hasty assumes c, which is already false at step 9\n")
   })
 }
 

@@ -50,7 +50,7 @@ fn assumptions(sketch: Sketch, runs: [History]) -> Text {
     lapses = model.all_lapses(sketch, run.frames)
     text.add("  {titles[at]}: {lapses.first().map(first => story(first)) else "none\n"}")
     if lapses.find_where(lapse => lapse.awakening is :ran_on) is some(place) and place > 0 {
-      text.add("  {titles[at]}, the first that does harm: {story(lapses[place])}")
+      text.add("  {titles[at]}, the first that a task runs on: {story(lapses[place])}")
     }
   }
 
@@ -61,7 +61,7 @@ fn story(lapse: Lapse) -> Text {
   name = "c{lapse.condition}"
   ending: Text = match lapse.awakening {
     :held => "no harm: it came true in time"
-    :slept_again => "no harm: `wait until` tests again"
+    :slept_again => "`wait until` tests again, but the signal is spent"
     :ran_on => "and runs on as if it were true"
   }
 

@@ -35,9 +35,9 @@ fn lapse_section(program: Program, summaries: [Summary]) -> Text {
 
     text.add("  {title}: {lapse_story(program, first)}")
 
-    // A harmless lapse mustn't hide one that does harm.
-    if summary.first_ran_on is some(harmful) and harmful != first {
-      text.add("  {title}, the first that does harm: {lapse_story(program, harmful)}")
+    // A lapse that's caught or mended mustn't hide one that a task runs on.
+    if summary.first_ran_on is some(ran_on) and ran_on != first {
+      text.add("  {title}, the first that a task runs on: {lapse_story(program, ran_on)}")
     }
   }
 
@@ -56,7 +56,7 @@ fn lapse_story(program: Program, lapse: Lapse) -> Text {
   rows.push(story_row(program, lapse.cause, "<-- {condition} is false"))
   rows.push(story_row(program, lapse.wakeup, match lapse.awakening {
     :held => "no harm: it came true in time"
-    :slept_again => "no harm: `wait until` tests again"
+    :slept_again => "`wait until` tests again, but the signal is spent"
     :ran_on => "and runs on as if it were true"
   }))
 

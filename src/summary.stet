@@ -34,7 +34,7 @@ pub fn summarize(program: Program, discipline: Discipline) -> Summary {
 
   // The lapses that it reports really happened, and are the first.
   claim if succeeds {
-    is_first(run, :any_lapse, result.first_lapse) and is_first(run, :harmful, result.first_ran_on)
+    is_first(run, :any_lapse, result.first_lapse) and is_first(run, :ran_on, result.first_ran_on)
   }
 
   // No woken task's condition is false before the step that it reports, or ever if it reports none.
@@ -83,7 +83,7 @@ pub fn summarize(program: Program, discipline: Discipline) -> Summary {
   }
 
   proof watch.has_the_first(run, :any_lapse, machine.steps)
-  proof watch.has_the_first(run, :harmful, machine.steps)
+  proof watch.has_the_first(run, :ran_on, machine.steps)
   proof watch.has_missed_nothing(run, machine.steps)
 
   counters = machine.monitor.counters
