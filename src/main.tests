@@ -186,6 +186,19 @@ test "a trace shows the steps before an overflow" with scenarios {
   })
 }
 
+test "the earliest overflow is reported, with or without a trace" with scenarios {
+  input = `
+    counter n = 0 counter big = 9223372036854775807 condition c: n > 0
+    task ann { enter { wait unless c; big += 1 } }
+    task cook { enter { n = 1 } enter { signal c } }
+    `
+
+  with_tool(() => {
+    expect run_command(each("--trace", ""), input: input).stderr
+      == "whoruns: line 2: `big` overflows 64 bits at step 7 under automatic\n"
+  })
+}
+
 test "standard input is read if there's no file, even with a byte-order mark and CR LF"
     with scenarios {
   with_tool(() => {
