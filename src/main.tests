@@ -168,6 +168,17 @@ test "all that's printed for a made-up program agrees with the plain model" (see
   })
 }
 
+// The fixed seeds include some on which the disciplines overflow at different steps.
+test "leaving out --trace leaves out the steps, and changes nothing else" with scenarios {
+  input = Sketch(u64(each(0..100))).source()
+  with_tool(() => {
+    traced = run_command("--trace", input: input)
+    sections = traced.stdout.split_text("\n\n").filter(part => not part.starts_with("STEP"))
+    expect run_command("", input: input)
+      == CommandResult { ..traced, stdout: sections.join("\n\n") }
+  })
+}
+
 test "a long trace loses no step between its pages" with scenarios {
   rounds = each(19, 20, 21, 40)
   with_tool(() => {
