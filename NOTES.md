@@ -40,7 +40,7 @@ SPEC.md is a brief, and leaves these open. Each has the answer that the program 
 - Storing the value that a counter already has isn't a change. Changing it and changing it back is.
 - A task's own test at a `wait` isn't counted as a recheck.
 - If a counter overflows under any discipline, there's no report, though `--trace` still prints the
-  steps before it.
+  steps before it. The error names the earliest overflow, and in a tie the leftmost discipline's.
 - A program needs a task, and each task has to enter the monitor.
 - Names are ASCII, and counters, conditions and tasks share one set of them.
 - Blocks may nest 1,000 deep, and so may a test's parentheses and `not`s. That protects the stack.

@@ -2,7 +2,7 @@
 import unicode
 import ./difference { Difference, Side, first_difference }
 import ./lapses { Lapse }
-import ./machine { Event }
+import ./machine { Event, Overflow }
 import ./monitor { Discipline, Monitor, Turn }
 import ./program { Program }
 import ./summary { Summary, summarize }
@@ -11,7 +11,7 @@ import ./wording { describe, task_list }
 type Row = List<Text>
 
 pub fn report(program: Program) -> Text {
-  summaries = Discipline.all.map(discipline => summarize(program, discipline))
+  summaries = summarize_all(program)
   var sections: List<Text> = [
     lapse_section(program, summaries),
     difference_section(program),
@@ -22,6 +22,17 @@ pub fn report(program: Program) -> Text {
   }
 
   sections.join("\n")
+}
+
+// If several runs overflow, it fails with the earliest, which is where a trace stops.
+fn summarize_all(program: Program) -> List<Summary> {
+  var summaries = List<Summary>(), overflows = List<Overflow>()
+  for discipline in Discipline.all {
+    summaries.push(summarize(program, discipline)) catch overflow { overflows.push(overflow) }
+  }
+
+  if overflows.min_by(overflow => overflow.step) is some(earliest) { fail earliest }
+  summaries
 }
 
 fn lapse_section(program: Program, summaries: [Summary]) -> Text {
