@@ -90,6 +90,20 @@ pub fn Machine.step(edit self) -> Event? {
     @monitor.counters.values == old @monitor.counters.values
   }
 
+  // A task only gets the monitor by entering, waking or taking it back, while nobody is active.
+  claim if succeeds and result is some(event) {
+    (event.action is :entered | :woke(_, _) | :returned) == (old @monitor.owner is not :active(_))
+  }
+
+  // It then keeps the monitor until it leaves, sleeps or hands it over.
+  claim if succeeds and result is some(event) {
+    match event.action {
+      :left | :slept(_) | :woke(_, :slept_again) => @monitor.owner is :free
+      :signaled(_, :handed_to(_)) => @monitor.owner is :handed(_)
+      else => @monitor.owner == :active(event.task)
+    }
+  }
+
   // Only an assignment changes a counter, and just as it says.
   claim if succeeds and result is some(event) {
     if event.action is :assigned(counter, value) {
