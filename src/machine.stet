@@ -1,7 +1,7 @@
 // Runs a program's tasks through a monitor, one step at a time.
 import ./counters { Condition }
 import ./expression { Counter, is_true, total }
-import ./monitor { Discipline, Monitor, Signaled, Task, Turn, is_among }
+import ./monitor { Discipline, Monitor, Signaled, Sleeper, Task, Turn, is_among }
 import ./program { Address, Operation, Program }
 
 // What a woken task found. If its condition was false, it either `ran_on` or `slept_again`.
@@ -36,6 +36,26 @@ pub spec fn wakes_in_order(was: [Turn], event: Event, now: [Turn]) -> Bool {
 
   was.count(turn => turn.task == event.task) == 0
     and now == if event.action.promised_turn() is some(promised) { was + [promised] } else { was }
+}
+
+// How a step changes one condition's queue. A task joins the back by sleeping on that condition,
+// and the one at the front leaves by being woken. Nothing else moves a sleeper.
+spec fn sleeps_in_order(
+  discipline: Discipline,
+  condition: Int,
+  was: [Sleeper],
+  event: Event,
+  now: [Sleeper],
+) -> Bool {
+  match event.action {
+    :slept(named) | :woke(named, :slept_again) if named == condition =>
+      now.size == was.size + 1 and now[..was.size] == was and now[was.size].task == event.task
+    :signaled(named, :handed_to(task) | :readied(task)) if named == condition =>
+      was.size > 0 and was[0].task == task and now == was[1..]
+    :woke(named, _) if named == condition and discipline is :automatic =>
+      was.size > 0 and was[0].task == event.task and now == was[1..]
+    else => now == was
+  }
 }
 
 // An assignment's result didn't fit in a counter.
@@ -149,6 +169,19 @@ pub fn Machine.step(edit self) -> Event? {
       and result is some(event)
       and event.action is :slept(condition) | :woke(condition, :slept_again) {
     @monitor.sleepers[condition].items().last() is some(sleeper) and sleeper.task == event.task
+  }
+
+  // It stays there, in its turn, until it's woken.
+  claim every condition, was in old @monitor.sleepers {
+    if succeeds and result is some(event) {
+      sleeps_in_order(
+        @monitor.discipline,
+        condition,
+        was.items(),
+        event,
+        @monitor.sleepers[condition].items(),
+      )
+    }
   }
 
   // Under handoff, a signal never leaves the task that it wakes in a queue.
