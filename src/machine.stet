@@ -78,6 +78,7 @@ pub type Machine {
 
 pub fn Machine.new(program: Program, discipline: Discipline) -> Machine {
   claim result.monitor.discipline == discipline, result.monitor.counters.tests == program.tests
+  claim result.monitor.counters.values == program.initial_values
   claim result.steps == 0, result.monitor.woken().size == 0
 
   var contexts = program.starts.map(start => Context { at: start })
