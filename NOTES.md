@@ -9,11 +9,20 @@ SPEC.md is a brief, and leaves these open. Each has the answer that the program 
 - **When does an assumption stop being true?** At the first step, from the signal up to the moment
   the woken task runs, after which its condition is false. That counts even if the condition is true
   again by the time the task runs, and the report says which happened.
+- **Is a task still assuming its condition once it's past the `wait`?** No, so nothing is reported
+  if it then gives up the monitor and loses the condition. In `wait until filled; signal other;
+  items -= 1`, handoff lets another task take the item at the signal, and the report says "none"
+  though `items` ends at -1. A second `wait` does the same under all three. Watching until the task
+  leaves would show both, but would also flag tasks that are done with their condition.
 - **Who runs when several tasks could?** There's one fixed schedule, first come first served. A run
-  without trouble doesn't show that another schedule would have none.
+  without trouble doesn't show that another schedule would have none. With Bob declared before the
+  cook, examples/stolen.mon has no broken assumption. The alternative is to search the schedules.
+- **Should one discipline's overflow cost the whole report?** It does, though `--trace` still prints
+  the steps before it. The alternative is to report the other runs, and that one as far as it got.
 
 ## Rules that must always hold
-1. At most one task is active inside the monitor, and only that task changes a counter.
+1. At most one task is active inside the monitor, and only that task changes a counter. It stays
+   active until it leaves, sleeps or hands the monitor over.
 2. No task is lost or duplicated. Each is inside, in exactly one queue, or finished.
 3. With immediate handoff, the awakened task runs next, and sees exactly the values that the
    signaler left.
@@ -39,8 +48,8 @@ SPEC.md is a brief, and leaves these open. Each has the answer that the program 
   that costs a switch.
 - Storing the value that a counter already has isn't a change. Changing it and changing it back is.
 - A task's own test at a `wait` isn't counted as a recheck.
-- If a counter overflows under any discipline, there's no report, though `--trace` still prints the
-  steps before it. The error names the earliest overflow, and in a tie the leftmost discipline's.
+- If several disciplines overflow, the error names the earliest, and in a tie the leftmost.
+- A line ends in LF or CR LF. A lone CR counts as a space, so it doesn't end a comment.
 - A program needs a task, and each task has to enter the monitor.
 - Names are ASCII, and counters, conditions and tasks share one set of them.
 - Blocks may nest 1,000 deep, and so may a test's parentheses and `not`s. That protects the stack.

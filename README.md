@@ -46,6 +46,10 @@ In that example, Ann waits for an item and the cook signals her, but Bob is alre
 The other examples are a signal that comes too `early`, one that's `forgotten`, and a bounded
 `buffer` that's right. With no file, it reads standard input. It exits with 0 whatever it finds, 1
 for a mistake in the program or an overflow, 2 for a bad option or file, and 3 if output was lost.
+A closed pipe, as with `| head`, ends it quietly with 141.
+
+An assumption is watched from the signal until the woken task runs. So "none" doesn't mean that the
+condition is still true after that task has handed the monitor over, or slept at another `wait`.
 
 ## The disciplines
 | Name | A signal | When the monitor falls free, it goes to |
@@ -90,14 +94,17 @@ parentheses. Declare a name before you use it. Line breaks are free, and a state
 
 ## What's proved
 These hold for every compiled program, at each step of a run.
-- While a task is active in the monitor, no other takes a step. While none is, no counter changes.
+- A task has the monitor from when it enters, wakes or takes it back until it leaves, sleeps or
+  hands it over. No other takes a step meanwhile.
+- Counters start at their declared values, and only the active task's assignments change them.
 - Each task is in exactly one place: it has the monitor, is in one queue, or has finished.
 - With handoff, a task that a signal wakes takes the very next step, and sees exactly the values
   that the signaler left.
 - With automatic rechecking, a task resumes only when its condition is true. When the monitor is
   free and any sleeper's condition is true, such a sleeper gets it, so the masks overlook nobody.
 - A task gets past a `wait` without sleeping only if its condition is true, and sleeps there only if
-  it's false. Asleep, it takes no step until it's woken.
+  it's false. It joins the back of that condition's queue, and until it's woken from the front, it
+  keeps its place and takes no step.
 - A signal, or a step of a broadcast, finds nobody only if nobody sleeps on its condition. Otherwise
   it wakes the first in that queue, unless automatic rechecking ignores it. Signaled tasks run in
   the order that they were signaled.
@@ -121,7 +128,8 @@ The rest is only tested. On made-up programs that use every kind of statement, s
 model checks each step and its line, the queues after it, and every byte that `--trace` and the
 report print. That covers what the proofs leave out:
 - that the text is compiled rightly, and that a task follows its code and finishes only at its end
-- the rest of the queues' order, and whom a broadcast wakes
+- the order of the urgent queue and of tasks that enter, which condition automatic rechecking serves
+  first, and whom a broadcast wakes
 - that the queues don't differ before the steps do, and who runs next
 - the totals, and that the masks save the rechecks that they should
 - that there's a report unless a counter overflows, and that it says what was found
