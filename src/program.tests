@@ -46,3 +46,8 @@ test "mistakes are reported where they are" {
     == "1:23: expected `unless`, to test once, or `until`, to test again after waking"
   expect complaint("task t \{" + "repeat 1 \{".repeat(2000)).ends_with("nested more than 1000 deep")
 }
+
+test "a product is refused at its sign" {
+  expect complaint("counter n = 1\ntask ann \{ enter \{ n = n * 2 } }\n")
+    == "2:26: a sum has only `+` and `-`"
+}
