@@ -1,3 +1,5 @@
+import ./sketch { Sketch }
+
 fn operations(body: Str) -> List<Operation> {
   program = compile("counter a = 0 counter b = 0 condition c: a > 0 task t \{ {body} }")
   program.code.map(instruction => instruction.operation)
@@ -6,6 +8,11 @@ fn operations(body: Str) -> List<Operation> {
 fn complaint(text: Str) -> Text {
   _ = compile(text) catch e { return "{e.line}:{e.column}: {e.message}" }
   "none"
+}
+
+// Returns the line and column that come just after this text.
+fn place_after(text: Str) -> Text {
+  "{text.count("\n") + 1}:{text.size - (text.find_last('\n') else -1)}"
 }
 
 test "declarations keep their order, and instructions their lines" {
@@ -50,4 +57,29 @@ test "mistakes are reported where they are" {
 test "a product is refused at its sign" {
   expect complaint("counter n = 1\ntask ann \{ enter \{ n = n * 2 } }\n")
     == "2:26: a sum has only `+` and `-`"
+}
+
+// The word at the end of `before` is a number or a counter, and it's in a sum.
+fn ends_in_term(before: Str, after: Str) -> Bool {
+  line = before.split('\n').last() else ""
+  [.., previous, last] = line.words().list() else return false
+  last.trim_chars("(").trim_prefix("n").parse_digits(10) is not none
+    and not line.starts_with("counter")
+    and previous != "repeat"
+    and after.words().first() is not some("=" | "+=" | "-=")
+}
+
+test "another sign after any term of any sum is refused at that sign" {
+  source = Sketch(u64(each(0..10))).source()
+  ends = List
+    .filled_by(source.size, at => at)
+    .filter(at => not source[at].is_digit() and ends_in_term(source[..at], source[at..]))
+  expect ends.size > 0
+
+  (gap, sign) = (each("", " # a comment\n  "), each("*", "/", "%"))
+  for end in ends {
+    before = "{source[..end]}{gap}"
+    expect complaint("{before}{sign} 2{source[end..]}")
+      == "{place_after(before)}: a sum has only `+` and `-`"
+  }
 }
