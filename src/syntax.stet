@@ -120,6 +120,8 @@ pub fn Reader.sum(edit self) -> Sum {
       else => fail @error("expected a number or a counter")
     }
 
+    if @input.skip_to_token() is some('*' | '/' | '%') { fail @error("a sum has only `+` and `-`") }
+
     is_negative = @eat("-")
     if not is_negative and not @eat("+") { return sum }
   }
