@@ -83,3 +83,9 @@ test "another sign after any term of any sum is refused at that sign" {
       == "{place_after(before)}: a sum has only `+` and `-`"
   }
 }
+
+test "a while loop is refused with what to write instead" {
+  text =
+    "counter n = 0\ncondition c: n > 0\n" + `task ann { enter { while n == 0 { wait unless c } } }`
+  expect complaint(text) == "3:20: there's no `while`: use `wait until` or `repeat`"
+}
