@@ -89,3 +89,24 @@ test "a while loop is refused with what to write instead" {
     "counter n = 0\ncondition c: n > 0\n" + `task ann { enter { while n == 0 { wait unless c } } }`
   expect complaint(text) == "3:20: there's no `while`: use `wait until` or `repeat`"
 }
+
+test "`while` is refused in place of any statement, inside the monitor or outside it" {
+  made_up = Sketch(u64(each(0..10))).source()
+  source = each("", "condition while: 0 < 1\n", "task while \{ enter \{} }\n") + made_up
+  openings = ["enter", "repeat", "if", "wait", "signal", "broadcast", "}"]
+  starts = List
+    .filled_by(source.size, at => at)
+    .filter(at => openings.any(word => source[at..].starts_with(word)))
+  expect starts.size > 0
+
+  for start in starts {
+    expect complaint("{source[..start]}while n0 == 0 \{} {source[start..]}")
+      == "{place_after(source[..start])}: there's no `while`: use `wait until` or `repeat`"
+  }
+}
+
+// The names differ in nothing else, so the programs have to compile to the same instructions.
+test "a counter may be called `while`, or begin with it" {
+  source = Sketch(u64(each(0..30))).source()
+  expect compile(source.replace("n0", each("while", "while_1"))).code == compile(source).code
+}
