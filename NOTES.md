@@ -52,4 +52,7 @@ SPEC.md is a brief, and leaves these open. Each has the answer that the program 
 - A line ends in LF or CR LF. A lone CR counts as a space, so it doesn't end a comment.
 - A program needs a task, and each task has to enter the monitor.
 - Names are ASCII, and counters, conditions and tasks share one set of them.
+- A `*`, `/` or `%` after a term of a sum is refused at that sign, as "a sum has only `+` and `-`".
+- A statement that starts with `while` is refused at that word, with the advice to use `wait until`
+  or `repeat`, even outside the monitor. If a counter `while` is declared above, it's just a name.
 - Blocks may nest 1,000 deep, and so may a test's parentheses and `not`s. That protects the stack.

@@ -100,6 +100,12 @@ fn Compiler.statement(edit self, place: Place, depth: Int) {
   offset = @reader.mark()
   line = @reader.line_at(offset)
   @reader.check_nesting(depth)
+
+  // This isn't a keyword, so it may be a counter's name.
+  if not @reader.is_counter("while") and @reader.eat_keyword("while") {
+    fail @reader.error_at(offset, "there's no `while`: use `wait until` or `repeat`")
+  }
+
   if @reader.eat_keyword("repeat") {
     @repetition(place, depth, line)
   } else if @reader.eat_keyword("enter") {

@@ -86,6 +86,8 @@ pub fn Reader.look_up(edit self, kind: Kind) -> Size {
   declared.position
 }
 
+pub fn Reader.is_counter(self, name: Str) -> Bool { @names.get(name)?.kind is some(:counter) }
+
 fn Reader.name(edit self, kind: Kind) -> Text {
   start = @mark()
   word: Text = @input.eat_word(word_bytes)
