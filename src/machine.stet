@@ -2,7 +2,7 @@
 import ./counters { Condition }
 import ./expression { Counter, is_true, total }
 import ./monitor { Discipline, Monitor, Signaled, Sleeper, Task, Turn, is_among }
-import ./program { Address, Operation, Program }
+import ./program { Address, Choice, Operation, Program }
 
 // What a woken task found. If its condition was false, it either `ran_on` or `slept_again`.
 pub type Awakening = held | ran_on | slept_again
@@ -12,7 +12,7 @@ pub type Action =
   | returned
   | woke(Condition, Awakening)
   | assigned(Counter, value: Int)
-  | branched(answer: Bool)
+  | branched(Choice, answer: Bool)
   | passed(Condition)
   | slept(Condition)
   | signaled(Condition, Signaled)
@@ -308,10 +308,10 @@ fn Machine.execute(edit self, task: Task) -> Action {
       context.advance(program)
       :assigned(counter, value)
     }
-    :branch(formula, otherwise) => {
-      answer = formula.evaluate(@monitor.counters.values)
+    :branch(choice, otherwise) => {
+      answer = program.choice_tests[choice].evaluate(@monitor.counters.values)
       context.go_to(program, if answer { context.at + 1 } else { otherwise })
-      :branched(answer)
+      :branched(choice, answer)
     }
     :wait(condition, _) => {
       if not @monitor.check(condition) {

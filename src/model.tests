@@ -185,10 +185,10 @@ fn Model.act(edit self, task: Size, line: Int, work: Work) -> Action {
       :entered
     }
     :run(:rounds(_, _)) => panic("loops are unrolled")
-    :run(:choose(formula, first, second)) => {
-      answer = holds(formula, @state.values)
+    :run(:choose(choice, first, second)) => {
+      answer = holds(@sketch.choices[choice], @state.values)
       @chores[task] = unrolled(if answer { first } else { second }) + @chores[task]
-      :branched(answer)
+      :branched(choice, answer)
     }
     :run(:assign(counter, store, terms)) => {
       (before, amount) = (@state.values[counter], worth(terms, @state.values))

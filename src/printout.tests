@@ -171,7 +171,7 @@ fn words(event: Event) -> Text {
     :left => "{name} leaves"
     :returned => "{name} takes it back"
     :assigned(counter, value) => "{name} sets n{counter} to {value}"
-    :branched(answer) => "{name} finds its if {answer}"
+    :branched(_, answer) => "{name} finds its if {answer}"
     :passed(condition) => "{name} finds c{condition} true"
     :slept(condition) => "{name} sleeps on c{condition}"
     :woke(condition, :held) => "{name} wakes, c{condition} true"

@@ -6,6 +6,9 @@ import ./syntax { Reader }
 // An instruction's position in the program's code.
 pub type Address = Size
 
+// An `if`'s position among all those in the program's text.
+pub type Choice = Size
+
 // `wait unless` tests its condition once, like an if. `wait until` tests it again after waking.
 pub type WaitStyle = unless | until
 
@@ -13,7 +16,7 @@ pub type Operation =
   | enter
   | leave
   | assign(Counter, Sum)
-  | branch(Test, otherwise: Address)
+  | branch(Choice, otherwise: Address)
   | wait(Condition, WaitStyle)
   | signal(Condition)
   | broadcast(Condition)
@@ -30,6 +33,7 @@ pub data Program {
   initial_values: List<Int> = [],
   condition_names: List<Text> = [],
   tests: List<Test> = [],
+  choice_tests: List<Test> = [],
   task_names: List<Text> = [],
   starts: List<Address> = [],
   code: List<Instruction> = [],
@@ -168,16 +172,17 @@ fn Compiler.repetition(edit self, place: Place, depth: Int, line: Int) {
 
 // Compiles the rest of an `if`. Its branch and jump are filled in once their targets are known.
 fn Compiler.choice(edit self, depth: Int, line: Int) {
-  formula = @reader.formula()
+  choice = @program.choice_tests.size
+  @program.choice_tests.push(@reader.formula())
   branch = @emit(:stop, line)
   end_line = @block(:inside, depth)
   if not @reader.eat_keyword("else") {
-    @program.code[branch].operation = :branch(formula, @program.code.size)
+    @program.code[branch].operation = :branch(choice, @program.code.size)
     return
   }
 
   jump = @emit(:stop, end_line)
-  @program.code[branch].operation = :branch(formula, @program.code.size)
+  @program.code[branch].operation = :branch(choice, @program.code.size)
   @block(:inside, depth)
   @program.code[jump].operation = :jump(@program.code.size)
 }

@@ -105,8 +105,9 @@ test "`while` is refused in place of any statement, inside the monitor or outsid
   }
 }
 
-// The names differ in nothing else, so the programs have to compile to the same instructions.
 test "a counter may be called `while`, or begin with it" {
   source = Sketch(u64(each(0..30))).source()
-  expect compile(source.replace("n0", each("while", "while_1"))).code == compile(source).code
+  original = compile(source)
+  renamed = compile(source.replace("n0", each("while", "while_1")))
+  expect Program { ..renamed, counter_names: original.counter_names } == original
 }

@@ -33,7 +33,7 @@ pub data Statement { line: Int, deed: Deed }
 pub type Deed =
   | visit(List<Statement>, end_line: Int)
   | rounds(Int, List<Statement>)
-  | choose(Formula, List<Statement>, List<Statement>)
+  | choose(choice: Size, List<Statement>, List<Statement>)
   | assign(counter: Size, Store, List<Term>)
   | wait(condition: Size, retests: Bool)
   | signal(condition: Size)
@@ -42,11 +42,17 @@ pub type Deed =
 // Tasks that are declared together, and share their code.
 pub data Team { tasks: List<Size>, body: List<Statement> }
 
-pub data Sketch { values: List<Int>, conditions: List<Formula>, teams: List<Team> }
+pub data Sketch {
+  values: List<Int>,
+  conditions: List<Formula>,
+  teams: List<Team>,
+  choices: List<Formula>,  // These are the tests of the `if`s, in the order that they're written.
+}
 
 type Artist {
   rng: random.Rng,
   task_count: Size = 0,
+  choices: List<Formula> = [],
   line: Int = counter_count + condition_count + 1,
 }
 
@@ -57,6 +63,7 @@ pub fn Sketch.new(seed: u64) -> Sketch {
     values: List.filled_by(counter_count, _ => artist.initial_value()),
     conditions: List.filled_by(condition_count, _ => artist.formula(0)),
     teams: List.filled_by(team_count, _ => artist.team()),
+    choices: artist.choices,
   }
 }
 
@@ -133,7 +140,12 @@ fn Artist.deed(edit self, depth: Int) -> Deed {
     7..=8 => :signal(condition)
     9 => :broadcast(condition)
     10 => :rounds(@rng.below(3), @block(depth + 1))
-    else => :choose(@formula(0), @block(depth + 1), @block(depth + 1))
+    else => {
+      choice = @choices.size
+      formula = @formula(0)
+      @choices.push(formula)
+      :choose(choice, @block(depth + 1), @block(depth + 1))
+    }
   }
 }
 
@@ -141,7 +153,7 @@ pub fn Sketch.source(self) -> Text {
   var text = ""
   for at, value in @values { text.add("counter n{at} = {value}\n") }
   for at, formula in @conditions { text.add("condition c{at}: {formula.source()}\n") }
-  var page = Page { line: text.count("\n") + 1, text }
+  var page = Page { line: text.count("\n") + 1, text, choices: @choices }
   for team in @teams {
     page.text.add(" task {team.tasks.map(task => "t{task}").join(", ")}")
     page.add_block(team.body)
@@ -151,7 +163,7 @@ pub fn Sketch.source(self) -> Text {
 }
 
 // The text so far, and the line that it ends on.
-type Page { text: Text, line: Int }
+type Page { text: Text, line: Int, choices: [Formula] }
 
 fn Page.move_down_to(edit self, line: Int) {
   while @line < line {
@@ -164,7 +176,7 @@ fn Page.add_block(edit self, block: [Statement], end_line: Int = 0) {
   @text.add(" \{")
   for statement in block {
     @move_down_to(statement.line)
-    @text.add(" " + statement.deed.opening())
+    @text.add(" " + statement.deed.opening(@choices))
     match statement.deed {
       :visit(body, closing_line) => @add_block(body, closing_line)
       :rounds(_, body) | :choose(_, body, []) => @add_block(body)
@@ -182,11 +194,11 @@ fn Page.add_block(edit self, block: [Statement], end_line: Int = 0) {
 }
 
 // Returns the statement's text, as far as its first block.
-fn Deed.opening(self) -> Text {
+fn Deed.opening(self, choices: [Formula]) -> Text {
   match self {
     :visit(_, _) => "enter"
     :rounds(count, _) => "repeat {count}"
-    :choose(formula, _, _) => "if {formula.source()}"
+    :choose(choice, _, _) => "if {choices[choice].source()}"
     :assign(counter, store, terms) => "n{counter} {store.sign} {sum_source(terms)}"
     :wait(condition, retests) => "wait {if retests { "until" } else { "unless" }} c{condition}"
     :signal(condition) => "signal c{condition}"

@@ -13,7 +13,7 @@ pub fn describe(program: Program, event: Event) -> Text {
     :woke(condition, :ran_on) => "wakes, {conditions[condition]} FALSE"
     :woke(_, :slept_again) => "wakes, sleeps again"
     :assigned(counter, value) => "sets {program.counter_names[counter]} to {value}"
-    :branched(answer) => "finds its if {answer}"
+    :branched(_, answer) => "finds its if {answer}"
     :passed(condition) => "finds {conditions[condition]} true"
     :slept(condition) => "sleeps on {conditions[condition]}"
     :signaled(_, :nobody) => "signals nobody"
