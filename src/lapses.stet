@@ -9,14 +9,11 @@ import ./monitor { Task, Turn }
 import ./program { Program }
 import ./run { Run, nothing_follows_the_end }
 
-// The cause is the signal itself if the condition was false even then.
-pub data Lapse {
-  condition: Condition,
-  signal: Event,
-  cause: Event,
-  wakeup: Event,
-  awakening: Awakening,
-}
+pub type Ending = woke(Awakening)
+
+// The steps at which an assumption began, broke and ended. The cause is the start itself if the
+// condition was false even then.
+pub data Lapse { condition: Condition, start: Event, cause: Event, end: Event, ending: Ending }
 
 // The signal at step `start` woke a task that still hasn't run after `step`, when its condition is
 // false.
@@ -32,7 +29,8 @@ pub spec fn is_broken_at(run: Run, start: Int, step: Int) -> Bool {
 // The run has these three steps. The wakeup is the signaled task's next, and the cause is the first
 // in between after which the condition is false.
 pub spec fn is_lapse(run: Run, lapse: Lapse) -> Bool {
-  Lapse { condition, signal, cause, wakeup, awakening } = lapse
+  Lapse { condition, start: signal, cause, end: wakeup, ending } = lapse
+  :woke(awakening) = ending
   run.has(signal)
     and run.has(cause)
     and run.has(wakeup)
@@ -56,11 +54,11 @@ pub spec fn is_first(run: Run, kind: Kind, found: Lapse?) -> Bool {
   }
 }
 
-spec fn Lapse.is_of(self, kind: Kind) -> Bool { kind is :any_lapse or @awakening is :ran_on }
+spec fn Lapse.is_of(self, kind: Kind) -> Bool { kind is :any_lapse or @ending is :woke(:ran_on) }
 
 spec fn Lapse.is_no_later_than(self, other: Lapse) -> Bool {
   @cause.step < other.cause.step
-    or (@cause.step == other.cause.step and @wakeup.step <= other.wakeup.step)
+    or (@cause.step == other.cause.step and @end.step <= other.end.step)
 }
 
 data Promise { signal: Event, broken_by: Event? = none }
@@ -170,7 +168,7 @@ fn Watch.settle(edit self, condition: Condition, wakeup: Event, awakening: Awake
     return
   }
 
-  lapse = Lapse { condition, signal: promise.signal, cause, wakeup, awakening }
+  lapse = Lapse { condition, start: promise.signal, cause, end: wakeup, ending: :woke(awakening) }
   keep_earlier(edit @first, lapse)
   if awakening is :ran_on { keep_earlier(edit @first_ran_on, lapse) }
 }

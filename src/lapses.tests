@@ -4,14 +4,14 @@ import ./program { compile }
 import ./sketch { Sketch }
 import ./summary { summarize }
 
-data Found { cause: Int, wakeup: Int, signal: Int, awakening: Awakening }
+data Found { cause: Int, end: Int, start: Int, ending: Ending }
 
 fn found(lapse: Lapse) -> Found {
   Found {
     cause: lapse.cause.step,
-    wakeup: lapse.wakeup.step,
-    signal: lapse.signal.step,
-    awakening: lapse.awakening,
+    end: lapse.end.step,
+    start: lapse.start.step,
+    ending: lapse.ending,
   }
 }
 
@@ -24,11 +24,11 @@ test "the first lapse is the earliest in the plain model's history" {
   expected = model.all_lapses(drawn, history.frames)
   summary = summarize(compile(drawn.source()), discipline)
   expect summary.first_lapse == expected.first()
-  expect summary.first_ran_on == expected.first_where(lapse => lapse.awakening is :ran_on)
+  expect summary.first_ran_on == expected.first_where(lapse => lapse.ending is :woke(:ran_on))
   expect (summary.first_ran_on is none) == (summary.totals.ran_on == 0)
 
   // Handoff can only pass on a signal that was wrong to begin with.
-  if discipline is :handoff { expect expected.all(lapse => lapse.cause == lapse.signal) }
+  if discipline is :handoff { expect expected.all(lapse => lapse.cause == lapse.start) }
 }
 
 test "a promise that was made later can break earlier" {
@@ -40,5 +40,5 @@ test "a promise that was made later can break earlier" {
 
   lapse = summarize(compile(text), :signal_and_continue).first_lapse
   expect lapse.map(first => found(first))
-    == Found { cause: 10, wakeup: 15, signal: 9, awakening: :ran_on }
+    == Found { cause: 10, end: 15, start: 9, ending: :woke(:ran_on) }
 }

@@ -94,10 +94,16 @@ pub fn all_lapses(sketch: Sketch, frames: [Frame]) -> List<Lapse> {
     formula = sketch.conditions[condition]
     broken =
       frames[start..end].first_where(later => not holds(formula, later.state.values)) else continue
-    found.push(Lapse { condition, signal: frame.event, cause: broken.event, wakeup, awakening })
+    found.push(Lapse {
+      condition,
+      start: frame.event,
+      cause: broken.event,
+      end: wakeup,
+      ending: :woke(awakening),
+    })
   }
 
-  found.sorted_by(lapse => (lapse.cause.step, lapse.wakeup.step))
+  found.sorted_by(lapse => (lapse.cause.step, lapse.end.step))
 }
 
 pub fn holds(formula: Formula, values: [Int]) -> Bool {

@@ -49,7 +49,7 @@ fn assumptions(sketch: Sketch, runs: [History]) -> Text {
   for at, run in runs {
     lapses = model.all_lapses(sketch, run.frames)
     text.add("  {titles[at]}: {lapses.first().map(first => story(first)) else "none\n"}")
-    if lapses.find_where(lapse => lapse.awakening is :ran_on) is some(place) and place > 0 {
+    if lapses.find_where(lapse => lapse.ending is :woke(:ran_on)) is some(place) and place > 0 {
       text.add("  {titles[at]}, the first that a task runs on: {story(lapses[place])}")
     }
   }
@@ -59,22 +59,22 @@ fn assumptions(sketch: Sketch, runs: [History]) -> Text {
 
 fn story(lapse: Lapse) -> Text {
   name = "c{lapse.condition}"
-  ending: Text = match lapse.awakening {
-    :held => "no harm: it came true in time"
-    :slept_again => "`wait until` tests again, but the signal is spent"
-    :ran_on => "and runs on as if it were true"
+  ending: Text = match lapse.ending {
+    :woke(:held) => "no harm: it came true in time"
+    :woke(:slept_again) => "`wait until` tests again, but the signal is spent"
+    :woke(:ran_on) => "and runs on as if it were true"
   }
 
-  var scenes: List<(Event, Text)> = [(lapse.cause, "<-- {name} is false"), (lapse.wakeup, ending)]
-  was_true = lapse.signal.step < lapse.cause.step
-  if was_true { scenes.insert(0, (lapse.signal, "{name} is true")) }
+  var scenes: List<(Event, Text)> = [(lapse.cause, "<-- {name} is false"), (lapse.end, ending)]
+  was_true = lapse.start.step < lapse.cause.step
+  if was_true { scenes.insert(0, (lapse.start, "{name} is true")) }
   var rows = List<Row>()
   for (event, remark) in scenes {
     rows.push(["    step {event.step}", "line {event.line}", words(event), remark])
   }
 
   verdict = if was_true { "stops being true" } else { "is already false" }
-  "t{lapse.wakeup.task} assumes {name}, which {verdict} at step {lapse.cause.step}\n"
+  "t{lapse.end.task} assumes {name}, which {verdict} at step {lapse.cause.step}\n"
     + format_table(rows, [])
 }
 

@@ -56,19 +56,19 @@ fn lapse_section(program: Program, summaries: [Summary]) -> Text {
 }
 
 fn lapse_story(program: Program, lapse: Lapse) -> Text {
-  task = program.task_names[lapse.wakeup.task]
+  task = program.task_names[lapse.end.task]
   condition = program.condition_names[lapse.condition]
   var rows = List<Row>(), verdict = "which is already false"
-  if lapse.cause != lapse.signal {
-    rows.push(story_row(program, lapse.signal, "{condition} is true"))
+  if lapse.cause != lapse.start {
+    rows.push(story_row(program, lapse.start, "{condition} is true"))
     verdict = "which stops being true"
   }
 
   rows.push(story_row(program, lapse.cause, "<-- {condition} is false"))
-  rows.push(story_row(program, lapse.wakeup, match lapse.awakening {
-    :held => "no harm: it came true in time"
-    :slept_again => "`wait until` tests again, but the signal is spent"
-    :ran_on => "and runs on as if it were true"
+  rows.push(story_row(program, lapse.end, match lapse.ending {
+    :woke(:held) => "no harm: it came true in time"
+    :woke(:slept_again) => "`wait until` tests again, but the signal is spent"
+    :woke(:ran_on) => "and runs on as if it were true"
   }))
 
   "{task} assumes {condition}, {verdict} at step {lapse.cause.step}\n"

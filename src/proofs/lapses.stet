@@ -66,7 +66,8 @@ spec fn settled_lapse(run: Run, step: Int) -> Lapse? {
   wakeup = try run.event(step)
   :woke(condition, awakening) = wakeup.action else return none
   promise = try open_promise(run, wakeup.task, step - 1)
-  Lapse { condition, signal: promise.signal, cause: try promise.broken_by, wakeup, awakening }
+  cause = try promise.broken_by
+  Lapse { condition, start: promise.signal, cause, end: wakeup, ending: :woke(awakening) }
 }
 
 spec fn kept_lapse(run: Run, kind: Kind, step: Int) -> Lapse? {
@@ -192,17 +193,17 @@ proof fn promise_stays_open(run: Run, task: Task, start: Int, step: Int) {
 
 proof fn lapse_is_settled(run: Run, lapse: Lapse) {
   require is_lapse(run, lapse)
-  claim settled_lapse(run, lapse.wakeup.step) == lapse
+  claim settled_lapse(run, lapse.end.step) == lapse
 
-  promise_stays_open(run, lapse.wakeup.task, lapse.signal.step, lapse.wakeup.step - 1)
-  open_promise_is_real(run, lapse.wakeup.task, lapse.wakeup.step - 1)
+  promise_stays_open(run, lapse.end.task, lapse.start.step, lapse.end.step - 1)
+  open_promise_is_real(run, lapse.end.task, lapse.end.step - 1)
 }
 
 proof fn kept_lapse_is_real(run: Run, kind: Kind, step: Int) {
   require run.reaches(step)
   decreases step
   claim if kept_lapse(run, kind, step) is some(kept) {
-    is_lapse(run, kept) and kept.is_of(kind) and kept.wakeup.step <= step
+    is_lapse(run, kept) and kept.is_of(kind) and kept.end.step <= step
   }
 
   if step > 0 and run.event(step) is some(event) {
@@ -214,11 +215,11 @@ proof fn kept_lapse_is_real(run: Run, kind: Kind, step: Int) {
 }
 
 proof fn kept_lapse_is_earliest(run: Run, kind: Kind, other: Lapse, step: Int) {
-  require run.reaches(step), is_lapse(run, other), other.is_of(kind), other.wakeup.step <= step
+  require run.reaches(step), is_lapse(run, other), other.is_of(kind), other.end.step <= step
   decreases step
   claim kept_lapse(run, kind, step) is some(kept) and kept.is_no_later_than(other)
 
-  if other.wakeup.step < step {
+  if other.end.step < step {
     kept_lapse_is_earliest(run, kind, other, step - 1)
   } else {
     lapse_is_settled(run, other)
@@ -253,8 +254,8 @@ pub proof fn Watch.has_the_first(self, run: Run, kind: Kind, end: Int) {
       kept_lapse(run, kind, end) is some(kept) and kept.is_no_later_than(other)
     }
   } by {
-    if other.wakeup.step > end {
-      nothing_follows_the_end(run, end, other.wakeup.step)
+    if other.end.step > end {
+      nothing_follows_the_end(run, end, other.end.step)
     } else {
       kept_lapse_is_earliest(run, kind, other, end)
     }
