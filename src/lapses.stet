@@ -2,6 +2,7 @@
 // first step from then until the sleeper runs after which it isn't.
 part proofs/lapses
 
+import ./assumptions { is_misled }
 import ./counters { Condition, Counters }
 import ./expression { is_true }
 import ./machine { Awakening, Event }
@@ -9,7 +10,9 @@ import ./monitor { Task, Turn }
 import ./program { Program }
 import ./run { Run, nothing_follows_the_end }
 
-pub type Ending = woke(Awakening)
+// An assumption that a signal gave ends when its task wakes. One that a task took past a `wait` can
+// only be broken if it ends in an assignment.
+pub type Ending = woke(Awakening) | assigned
 
 // The steps at which an assumption began, broke and ended. The cause is the start itself if the
 // condition was false even then.
@@ -26,20 +29,23 @@ pub spec fn is_broken_at(run: Run, start: Int, step: Int) -> Bool {
     and not run.is_met(condition, step)
 }
 
-// The run has these three steps. The wakeup is the signaled task's next, and the cause is the first
-// in between after which the condition is false.
+// The run has these three steps, and the cause is the first from the start on after which the
+// condition is false. A signal's lapse ends at the woken task's next step.
 pub spec fn is_lapse(run: Run, lapse: Lapse) -> Bool {
-  Lapse { condition, start: signal, cause, end: wakeup, ending } = lapse
-  :woke(awakening) = ending
-  run.has(signal)
+  Lapse { condition, start, cause, end, ending } = lapse
+  run.has(start)
     and run.has(cause)
-    and run.has(wakeup)
-    and signal.step <= cause.step < wakeup.step
-    and signal.action.promised_turn() == Turn { task: wakeup.task, reason: :woken(condition) }
-    and wakeup.action == :woke(condition, awakening)
-    and run.rests(wakeup.task, signal.step, wakeup.step - 1)
+    and run.has(end)
+    and start.step <= cause.step < end.step
     and not run.is_met(condition, cause.step)
-    and every step in signal.step..cause.step { run.is_met(condition, step) }
+    and (every step in start.step..cause.step { run.is_met(condition, step) })
+    and match ending {
+      :woke(awakening) => start.action.promised_turn()
+          == Turn { task: end.task, reason: :woken(condition) }
+        and end.action == :woke(condition, awakening)
+        and run.rests(end.task, start.step, end.step - 1)
+      :assigned => is_misled(run, condition, start.step, end.step)
+    }
 }
 
 pub spec type Kind = any_lapse | ran_on
@@ -54,7 +60,9 @@ pub spec fn is_first(run: Run, kind: Kind, found: Lapse?) -> Bool {
   }
 }
 
-spec fn Lapse.is_of(self, kind: Kind) -> Bool { kind is :any_lapse or @ending is :woke(:ran_on) }
+spec fn Lapse.is_of(self, kind: Kind) -> Bool {
+  kind is :any_lapse or @ending is :woke(:ran_on) | :assigned
+}
 
 spec fn Lapse.is_no_later_than(self, other: Lapse) -> Bool {
   @cause.step < other.cause.step

@@ -16,7 +16,8 @@ fn found(lapse: Lapse) -> Found {
 }
 
 test "the first lapse is the earliest in the plain model's history" {
-  drawn = Sketch(u64(each(0..300)))
+  seed = u64(each(0..300))
+  drawn = if each(false, true) { Sketch.with_several_waits(seed) } else { Sketch(seed) }
   discipline = each(Discipline.all)
   history = model.history(drawn, discipline)
   if history.overflow is not none { return }  // Such a run has no summary.
@@ -24,11 +25,16 @@ test "the first lapse is the earliest in the plain model's history" {
   expected = model.all_lapses(drawn, history.frames)
   summary = summarize(compile(drawn.source()), discipline)
   expect summary.first_lapse == expected.first()
-  expect summary.first_ran_on == expected.first_where(lapse => lapse.ending is :woke(:ran_on))
-  expect (summary.first_ran_on is none) == (summary.totals.ran_on == 0)
+  expect summary.first_ran_on == expected.first_where(lapse => model.is_run_on(lapse))
+
+  (at_wakeups, at_assignments) = (
+    expected.filter(lapse => lapse.ending is :woke(_)),
+    expected.filter(lapse => lapse.ending is :assigned),
+  )
+  expect (summary.first_ran_on is none) == (summary.totals.ran_on + at_assignments.size == 0)
 
   // Handoff can only pass on a signal that was wrong to begin with.
-  if discipline is :handoff { expect expected.all(lapse => lapse.cause == lapse.start) }
+  if discipline is :handoff { expect at_wakeups.all(lapse => lapse.cause == lapse.start) }
 }
 
 test "a promise that was made later can break earlier" {
@@ -41,4 +47,45 @@ test "a promise that was made later can break earlier" {
   lapse = summarize(compile(text), :signal_and_continue).first_lapse
   expect lapse.map(first => found(first))
     == Found { cause: 10, end: 15, start: 9, ending: :woke(:ran_on) }
+}
+
+test "programs with several waits often lose an assumption after a wait" {
+  discipline = each(Discipline.all)
+  firsts = List.filled_by(200, seed => {
+    drawn = Sketch.with_several_waits(u64(seed))
+    model.all_lapses(drawn, model.history(drawn, discipline).frames)
+      .first_where(lapse => model.is_run_on(lapse))
+  })
+
+  expect firsts.count(first => first?.ending is some(:assigned)) >= 10
+}
+
+// What a task does between waiting for an item and taking it. None of these looks at the items.
+table Errand  | source: Str {
+  wait_until  | "wait until open"
+  wait_unless | "wait unless open"
+  unlock      | "go = 1; broadcast open"
+  lock        | "go = 0"
+  nudge       | "if go == 0 \{ signal open }"
+}
+
+type Stock = Int where 1 <= it <= 3
+
+// This looks only at what became of the items, and needs no model.
+test "if an item is taken twice, a task is found to have run on" (
+  items: Stock,
+  shoppers: List<List<Errand>>,
+  discipline: Discipline,
+) {
+  var text = "counter items = {items} counter go = 0\n"
+  text.add("condition filled: items > 0 condition open: go > 0\n")
+  for at, errands in shoppers {
+    between = errands.map(errand => errand.source).join(" ")
+    text.add("task t{at} \{ enter \{ wait until filled {between} items -= 1 } }\n")
+  }
+
+  text.add("task porter \{ repeat 3 \{ enter \{ go = 1; broadcast open } } }")
+  summary = summarize(compile(text), discipline)
+  if summary.values[0] < 0 { expect summary.first_ran_on is not none }
+  if summary.first_ran_on is some(lapse) and lapse.condition == 0 { expect summary.values[0] < 0 }
 }

@@ -160,9 +160,11 @@ test "a trace lists every step of each run, ahead of the report" with scenarios 
   })
 }
 
-test "all that's printed for a made-up program agrees with the plain model" (seed: u64)
-    with scenarios {
-  drawn = Sketch(seed)
+test "all that's printed for a made-up program agrees with the plain model" (
+  seed: u64,
+  has_several_waits: Bool,
+) with scenarios {
+  drawn = if has_several_waits { Sketch.with_several_waits(seed) } else { Sketch(seed) }
   with_tool(() => {
     expect run_command("--trace", input: drawn.source()) == printout.with_trace(drawn)
   })

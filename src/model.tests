@@ -3,7 +3,7 @@
 import ./lapses { Lapse }
 import ./machine { Action, Event, Overflow }
 import ./monitor { Discipline }
-import ./sketch { Deed, Formula, Sketch, Statement, Term, condition_count }
+import ./sketch { Deed, Formula, Sketch, Statement, Term, condition_count, counter_count }
 import ./summary { Totals }
 
 pub data Nap { task: Size, condition: Size, since: Int }
@@ -84,6 +84,13 @@ pub fn History.totals(self) -> Totals {
 
 // Finds every lapse by looking through a whole run, and returns them earliest first.
 pub fn all_lapses(sketch: Sketch, frames: [Frame]) -> List<Lapse> {
+  found = lapses_before_waking(sketch, frames) + lapses_after_waiting(sketch, frames)
+  found.sorted_by(lapse => (lapse.cause.step, lapse.end.step))
+}
+
+pub fn is_run_on(lapse: Lapse) -> Bool { lapse.end.action is :woke(_, :ran_on) | :assigned(_, _) }
+
+fn lapses_before_waking(sketch: Sketch, frames: [Frame]) -> List<Lapse> {
   var found = List<Lapse>()
   for start, frame in frames {
     :signaled(condition, :handed_to(task) | :readied(task)) = frame.event.action else continue
@@ -103,7 +110,51 @@ pub fn all_lapses(sketch: Sketch, frames: [Frame]) -> List<Lapse> {
     })
   }
 
-  found.sorted_by(lapse => (lapse.cause.step, lapse.end.step))
+  found
+}
+
+fn lapses_after_waiting(sketch: Sketch, frames: [Frame]) -> List<Lapse> {
+  var found = List<Lapse>()
+  for start, frame in frames {
+    :passed(condition) | :woke(condition, :held) = frame.event.action else continue
+    formula = sketch.conditions[condition]
+    later = frames[start + 1..]
+    end = later.find_where(other => {
+      other.event.task == frame.event.task and ends_assumption(sketch, other.event.action, formula)
+    }) else continue
+
+    if later[end].event.action is not :assigned(_, _) { continue }
+    if holds(formula, frames[start + end].state.values) { continue }
+
+    broken = later.first_where(other => not holds(formula, other.state.values))
+      else panic("it was false just before the assignment")
+    found.push(Lapse {
+      condition,
+      start: frame.event,
+      cause: broken.event,
+      end: later[end].event,
+      ending: :assigned,
+    })
+  }
+
+  found
+}
+
+fn ends_assumption(sketch: Sketch, action: Action, assumed: Formula) -> Bool {
+  match action {
+    :left => true
+    :assigned(counter, _) => names(assumed, counter)
+    :branched(choice, _) => share_a_counter(assumed, sketch.choices[choice])
+    :passed(condition) | :slept(condition) | :woke(condition, _) =>
+      share_a_counter(assumed, sketch.conditions[condition])
+    :entered | :returned | :signaled(_, _) => false
+  }
+}
+
+fn share_a_counter(one: Formula, other: Formula) -> Bool {
+  List
+    .filled_by(counter_count, at => Size(at))
+    .any(counter => names(one, counter) and names(other, counter))
 }
 
 pub fn holds(formula: Formula, values: [Int]) -> Bool {

@@ -49,7 +49,7 @@ fn assumptions(sketch: Sketch, runs: [History]) -> Text {
   for at, run in runs {
     lapses = model.all_lapses(sketch, run.frames)
     text.add("  {titles[at]}: {lapses.first().map(first => story(first)) else "none\n"}")
-    if lapses.find_where(lapse => lapse.ending is :woke(:ran_on)) is some(place) and place > 0 {
+    if lapses.find_where(lapse => model.is_run_on(lapse)) is some(place) and place > 0 {
       text.add("  {titles[at]}, the first that a task runs on: {story(lapses[place])}")
     }
   }
@@ -63,6 +63,7 @@ fn story(lapse: Lapse) -> Text {
     :woke(:held) => "no harm: it came true in time"
     :woke(:slept_again) => "`wait until` tests again, but the signal is spent"
     :woke(:ran_on) => "and runs on as if it were true"
+    :assigned => "as if {name} were still true"
   }
 
   var scenes: List<(Event, Text)> = [(lapse.cause, "<-- {name} is false"), (lapse.end, ending)]

@@ -69,6 +69,7 @@ fn lapse_story(program: Program, lapse: Lapse) -> Text {
     :woke(:held) => "no harm: it came true in time"
     :woke(:slept_again) => "`wait until` tests again, but the signal is spent"
     :woke(:ran_on) => "and runs on as if it were true"
+    :assigned => "as if {condition} were still true"
   }))
 
   "{task} assumes {condition}, {verdict} at step {lapse.cause.step}\n"

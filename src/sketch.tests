@@ -67,6 +67,55 @@ pub fn Sketch.new(seed: u64) -> Sketch {
   }
 }
 
+// In most made-up programs the conditions share counters, so each wait ends what the last one let a
+// task assume. In these they're mostly apart, and tasks often wait for one while assuming another.
+pub fn Sketch.with_several_waits(seed: u64) -> Sketch {
+  var artist = Artist { rng: random.new(seed) }
+  team_count = artist.rng.between(4, 9)
+  Sketch {
+    values: List.filled(counter_count, 1),
+    conditions: List.filled_by(condition_count, counter => artist.flag_test(counter)),
+    teams: List.filled_by(team_count, _ => artist.waiting_team()),
+    choices: artist.choices,
+  }
+}
+
+fn Artist.flag_test(edit self, counter: Size) -> Formula {
+  is_set: Formula =
+    :compare([Term { operand: :counter(counter) }], :greater, [Term { operand: :number(0) }])
+  if @rng.below(5) == 0 { :one_of([is_set, @formula(2)]) } else { is_set }
+}
+
+// Its tasks wait for some flags and lower them. Then they raise one, so that others can go on.
+fn Artist.waiting_team(edit self) -> Team {
+  flag_count = @rng.below(4)
+  flags = List.filled_by(flag_count, _ => Size(@rng.below(condition_count)))
+  raised = @rng.below(condition_count)
+  plan = flags.map(flag => Deed.wait(flag, @rng.below(6) > 0))
+    + flags.map(flag => set_flag(flag, 0))
+    + [set_flag(raised, 1), Deed.broadcast(raised)]
+
+  line = @next_line()
+  var block = List<Statement>()
+  for deed in plan {
+    if @rng.below(6) == 0 {
+      block.push(Statement {
+        line: @next_line(),
+        deed: if @rng.below(2) == 0 { @choice(2) } else { @deed(2) },
+      })
+    }
+
+    block.push(Statement { line: @next_line(), deed })
+  }
+
+  visit = Statement { line, deed: :visit(block, @next_line()) }
+  Team { tasks: @tasks(), body: [Statement { line, deed: :rounds(@rng.between(1, 3), [visit]) }] }
+}
+
+fn set_flag(flag: Size, value: Int) -> Deed {
+  :assign(flag, :set, [Term { operand: :number(value) }])
+}
+
 // Favoring the first counter and the first condition makes tasks meet more often.
 fn Artist.favorite(edit self, count: Int) -> Size { min(@rng.below(count), @rng.below(count)) }
 
@@ -103,10 +152,15 @@ fn Artist.operand(edit self) -> Operand {
   if @rng.below(4) == 0 { :counter(@favorite(counter_count)) } else { :number(@rng.below(3)) }
 }
 
-fn Artist.team(edit self) -> Team {
+fn Artist.tasks(edit self) -> List<Size> {
   size = max(1, @rng.below(4))
   tasks = List.filled_by(size, at => Size(@task_count + at))
   @task_count += size
+  tasks
+}
+
+fn Artist.team(edit self) -> Team {
+  tasks = @tasks()
   var body = List<Statement>()
   for _ in 0..@rng.between(1, 2) {
     line = @next_line()
@@ -140,13 +194,15 @@ fn Artist.deed(edit self, depth: Int) -> Deed {
     7..=8 => :signal(condition)
     9 => :broadcast(condition)
     10 => :rounds(@rng.below(3), @block(depth + 1))
-    else => {
-      choice = @choices.size
-      formula = @formula(0)
-      @choices.push(formula)
-      :choose(choice, @block(depth + 1), @block(depth + 1))
-    }
+    else => @choice(depth + 1)
   }
+}
+
+fn Artist.choice(edit self, depth: Int) -> Deed {
+  choice = @choices.size
+  formula = @formula(0)
+  @choices.push(formula)
+  :choose(choice, @block(depth), @block(depth))
 }
 
 pub fn Sketch.source(self) -> Text {

@@ -1,4 +1,5 @@
 // Runs a program to its end under one discipline, and keeps what the report needs.
+import ./assumptions { is_misled }
 import ./counters { Condition }
 import ./expression
 import ./lapses { Lapse, Watch, is_broken_at, is_first }
@@ -42,6 +43,18 @@ pub fn summarize(program: Program, discipline: Discipline) -> Summary {
     every step: Int {
       if succeeds and is_broken_at(run, start, step) {
         result.first_lapse is some(lapse) and lapse.cause.step <= step
+      }
+    }
+  }
+
+  // Whenever a task assigns on the strength of a condition that has become false since its wait,
+  // a lapse that a task runs on is reported, from before that assignment.
+  claim every condition: Condition {
+    every start: Int {
+      every end: Int {
+        if succeeds and is_misled(run, condition, start, end) {
+          result.first_ran_on is some(lapse) and lapse.cause.step < end
+        }
       }
     }
   }
