@@ -1,7 +1,10 @@
 // What tasks go on assuming once they're past a `wait`.
+part proofs/assumptions
+
 import ./counters { Condition }
-import ./expression { Counter, reads }
-import ./machine { Action }
+import ./expression { Counter, Test, is_true, reads, unread_counter_is_ignored }
+import ./machine { Action, Event }
+import ./monitor { Discipline, Task }
 import ./program { Program }
 import ./run { Run }
 
@@ -52,4 +55,304 @@ spec fn touches(program: Program, action: Action, counter: Counter) -> Bool {
 
 spec fn depends_on(program: Program, condition: Int, counter: Counter) -> Bool {
   program.tests.get(condition) is some(formula) and reads(formula, counter)
+}
+
+// A task's wait, and the first step since then after which its condition was false.
+pub data Breach { condition: Condition, wait: Event, cause: Event }
+
+pub type Assumptions {
+  program: read Program,
+  condition_reads: List<List<Counter>>,
+  choice_reads: List<List<Counter>>,
+  readers: List<List<Condition>>,  // For each counter, these are the conditions that read it.
+  values: List<Int>,               // These are the counters just before the next step.
+  ledger: Ledger,
+}
+  claim lists_reads(@condition_reads, @program.tests)
+  claim lists_reads(@choice_reads, @program.choice_tests)
+  claim every counter, conditions in @readers {
+    every condition: Condition {
+      conditions.has(condition) == depends_on(@program, condition, counter)
+    }
+  }
+
+// A wait ends whatever its task assumed about the counters that it reads. So a task has at most one
+// assumption about each counter, and a step only has to look up the counters that it names.
+type Ledger {
+  // By task and counter, the last condition that it got past, though it may no longer assume that.
+  latest: List<Map<Counter, Condition>>,
+  holders: List<Holders>,  // Each condition has its own.
+}
+
+// The tasks that assume a condition, each with its wait, and with the cause too once that's broken.
+type Holders { unbroken: Map<Task, Event> = Map(), broken: Map<Task, (Event, Event)> = Map() }
+
+// It has been given the run's steps up to this one.
+pub spec fn Assumptions.has_seen(self, run: Run, step: Int) -> Bool {
+  identical(@program, run.program)
+    and @values == run.values(step)
+    and @ledger.is_indexed(@program)
+    and every task in 0..@ledger.latest.size {
+      every counter: Counter {
+        @ledger.about(task, counter) == open_assumption(run, task, counter, step)
+      }
+    }
+}
+
+pub fn Assumptions.new(program: Program) -> Assumptions {
+  condition_reads = counters_read(program.tests)
+  var readers = List.filled(program.initial_values.size, List<Condition>())
+  for condition, counters in condition_reads {
+    invariant every counter, conditions in readers {
+      every other: Condition {
+        conditions.has(other) == (other < condition and depends_on(program, other, counter))
+      }
+    }
+
+    for at, counter in counters {
+      invariant every read_counter, conditions in readers {
+        every other: Condition {
+          conditions.has(other)
+            == if other == condition {
+              counters[..at].has(read_counter)
+            } else {
+              other < condition and depends_on(program, other, read_counter)
+            }
+        }
+      }
+
+      readers[counter].push(condition)
+    }
+  }
+
+  Assumptions {
+    program,
+    condition_reads,
+    choice_reads: counters_read(program.choice_tests),
+    readers,
+    values: program.initial_values,
+    ledger: Ledger {
+      latest: List.filled(program.task_names.size, Map()),
+      holders: List.filled(program.tests.size, Holders {}),
+    },
+  }
+}
+
+fn counters_read(tests: [Test]) -> List<List<Counter>> {
+  tests.map(formula => formula.mask().list())
+}
+
+// Takes each step in turn. If it's an assignment by a task that's misled, returns the breach.
+pub fn Assumptions.observe(edit self, event: Event, run: ProofOnly<Run>) -> Breach? {
+  proved require run.has(event), @has_seen(run, event.step - 1)
+  claim @has_seen(run, event.step), result == breach_at(run, event.step)
+
+  proof run.step_is_orderly(event.step)
+  proof run.values_follow(event.step)
+  breach = if event.action is :assigned(counter, _) {
+    proof open_assumption_is_real(run, event.task, counter, event.step - 1)
+    @breach(event.task, counter)
+  } else {
+    none
+  }
+
+  @end_assumptions(event)
+  match event.action {
+    :passed(condition) | :woke(condition, :held) =>
+      @ledger.assume(event, condition, @condition_reads[condition])
+    :assigned(counter, value) => {
+      @values[counter] = value
+      @check_readers(counter, event)
+    }
+    else => {}
+  }
+
+  breach
+}
+
+// Returns the task's assumption about this counter, if that's false now.
+fn Assumptions.breach(self, task: Task, counter: Counter) -> Breach? {
+  condition = try @ledger.latest[task].get(counter)
+  (wait, cause) = try @ledger.holders[condition].broken.get(task)
+  if @is_met(condition) { none } else { Breach { condition, wait, cause } }
+}
+
+fn Assumptions.end_assumptions(edit self, event: Event) {
+  proved require @ledger.is_indexed(@program)
+  claim identical(@program, old @program), @values == old @values
+  claim @ledger.is_indexed(@program), @ledger.latest.size == old @ledger.latest.size
+  claim every task: Task {
+    every counter: Counter {
+      @ledger.about(task, counter)
+        == unless_ended(@program, (old @ledger).about(task, counter), task, event)
+    }
+  }
+
+  match event.action {
+    :assigned(counter, _) => @ledger.release(event.task, [counter])
+    :passed(condition) | :slept(condition) | :woke(condition, _) =>
+      @ledger.release(event.task, @condition_reads[condition])
+    :branched(choice, _) => @ledger.release(event.task, @choice_reads[choice])
+    :left => @ledger.release_all(event.task)
+    :entered | :returned | :signaled(_, _) => {}
+  }
+}
+
+// These are the observer's tests and not the monitor's, so they don't count as rechecks.
+fn Assumptions.check_readers(edit self, counter: Counter, assignment: Event) {
+  claim identical(@program, old @program), @values == old @values
+  claim identical(@ledger.latest, old @ledger.latest)
+  claim every task: Task {
+    every condition: Condition {
+      @ledger.entry(task, condition) == broken_if(
+        depends_on(@program, condition, counter) and not holds(@program, condition, @values),
+        (old @ledger).entry(task, condition),
+        assignment,
+      )
+    }
+  }
+
+  for at, condition in @readers[counter] {
+    invariant identical(@ledger.latest, old @ledger.latest)
+    invariant every task: Task {
+      every other: Condition {
+        @ledger.entry(task, other) == broken_if(
+          @readers[counter][..at].has(other) and not holds(@program, other, @values),
+          (old @ledger).entry(task, other),
+          assignment,
+        )
+      }
+    }
+
+    if not @ledger.holders[condition].unbroken.is_empty() and not @is_met(condition) {
+      @ledger.holders[condition].break_all(assignment)
+    }
+  }
+}
+
+fn Assumptions.is_met(self, condition: Condition) -> Bool {
+  @program.tests[condition].evaluate(@values)
+}
+
+fn Ledger.assume(edit self, wait: Event, condition: Condition, counters: [Counter]) {
+  claim @latest.size == old @latest.size
+  claim every task: Task {
+    every counter: Counter {
+      @index(task, counter)
+        == if task == wait.task and counters.has(counter) {
+          some(condition)
+        } else {
+          (old self).index(task, counter)
+        }
+    }
+  }
+
+  claim every task: Task {
+    every other: Condition {
+      @entry(task, other)
+        == if task == wait.task and other == condition {
+          some(Assumption { condition, wait })
+        } else {
+          (old self).entry(task, other)
+        }
+    }
+  }
+
+  for at, counter in counters {
+    invariant @latest.size == old @latest.size
+    invariant every task: Task {
+      every other: Counter {
+        @index(task, other)
+          == if task == wait.task and counters[..at].has(other) {
+            some(condition)
+          } else {
+            (old self).index(task, other)
+          }
+      }
+    }
+
+    @latest[wait.task][counter] = condition
+  }
+
+  @holders[condition].unbroken[wait.task] = wait
+}
+
+// Ends the task's assumptions about these counters.
+fn Ledger.release(edit self, task: Task, counters: [Counter]) {
+  claim identical(@latest, old @latest)
+  claim every other: Task {
+    every condition: Condition {
+      is_ended = other == task and any counter in counters { @index(task, counter) == condition }
+      @entry(other, condition) == if is_ended { none } else { (old self).entry(other, condition) }
+    }
+  }
+
+  if @latest[task].is_empty() { return }
+  for at, counter in counters {
+    invariant identical(@latest, old @latest)
+    invariant every other: Task {
+      every condition: Condition {
+        is_ended = other == task and any done in counters[..at] { @index(task, done) == condition }
+        @entry(other, condition) == if is_ended { none } else { (old self).entry(other, condition) }
+      }
+    }
+
+    if @latest[task].get(counter) is some(condition) { @holders[condition].remove(task) }
+  }
+}
+
+fn Ledger.release_all(edit self, task: Task) {
+  claim @latest.size == old @latest.size
+  claim every other: Task {
+    every counter: Counter {
+      @index(other, counter) == if other == task { none } else { (old self).index(other, counter) }
+    }
+  }
+
+  claim every other: Task {
+    every condition: Condition {
+      other == task or @entry(other, condition) == (old self).entry(other, condition)
+    }
+  }
+
+  claim every counter: Counter {
+    if (old self).index(task, counter) is some(condition) { @entry(task, condition) is none }
+  }
+
+  claim every condition: Condition {
+    if (old self).entry(task, condition) is none { @entry(task, condition) is none }
+  }
+
+  latest = @latest[task]
+  for _, condition in latest {
+    invariant every counter: Counter {
+      if not _rest.has(counter) and @index(task, counter) is some(done) {
+        @entry(task, done) is none
+      }
+    }
+
+    @holders[condition].remove(task)
+  }
+
+  @latest[task].clear()
+}
+
+fn Holders.remove(edit self, task: Task) {
+  @unbroken.swap_remove(task)
+  @broken.swap_remove(task)
+}
+
+fn Holders.break_all(edit self, cause: Event) {
+  claim @unbroken.is_empty()
+  claim every task: Task {
+    @broken.get(task)
+      == if (old @unbroken).get(task) is some(wait) {
+        some((wait, cause))
+      } else {
+        (old @broken).get(task)
+      }
+  }
+
+  for task, wait in @unbroken { @broken[task] = (wait, cause) }
+  @unbroken.clear()
 }

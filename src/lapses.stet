@@ -1,8 +1,9 @@
-// Watches a run for lapses. A signal tells a sleeper that its condition is true, and a lapse is the
-// first step from then until the sleeper runs after which it isn't.
+// Watches a run for lapses, which are broken assumptions. A signal tells a sleeper that its
+// condition is true, and a lapse is the first step from then until the sleeper runs after which it
+// isn't. There's also one if a task gets past a `wait`, and is then misled by it.
 part proofs/lapses
 
-import ./assumptions { is_misled }
+import ./assumptions { Assumptions, Breach, breach_at, breach_is_found, breach_is_real, is_misled }
 import ./counters { Condition, Counters }
 import ./expression { is_true }
 import ./machine { Awakening, Event }
@@ -36,9 +37,8 @@ pub spec fn is_lapse(run: Run, lapse: Lapse) -> Bool {
   run.has(start)
     and run.has(cause)
     and run.has(end)
-    and start.step <= cause.step < end.step
-    and not run.is_met(condition, cause.step)
-    and (every step in start.step..cause.step { run.is_met(condition, step) })
+    and run.first_fails(condition, start.step, cause.step)
+    and cause.step < end.step
     and match ending {
       :woke(awakening) => start.action.promised_turn()
           == Turn { task: end.task, reason: :woken(condition) }
@@ -74,6 +74,7 @@ data Promise { signal: Event, broken_by: Event? = none }
 pub type Watch {
   promises: List<Promise?>,     // A task has one from when it's signaled until it runs.
   unbroken: List<Deque<Task>>,  // For each condition, these are in the order that they'll run.
+  assumptions: Assumptions,     // These take over once a task is past its wait.
   pub readonly first: Lapse? = none,
   pub readonly first_ran_on: Lapse? = none,  // The first whose task went on without its condition.
 }
@@ -95,6 +96,7 @@ pub type Watch {
 // It has been given the run's steps up to this one.
 pub spec fn Watch.has_seen(self, run: Run, step: Int) -> Bool {
   @unbroken.size == run.program.tests.size
+    and @assumptions.has_seen(run, step)
     and @first == kept_lapse(run, :any_lapse, step)
     and @first_ran_on == kept_lapse(run, :ran_on, step)
     and every task, promise in @promises { promise == open_promise(run, task, step) }
@@ -104,6 +106,7 @@ pub fn Watch.new(program: Program) -> Watch {
   Watch {
     promises: List.filled(program.task_names.size, none),
     unbroken: List.filled(program.tests.size, Deque()),
+    assumptions: Assumptions(program),
   }
 }
 
@@ -133,6 +136,12 @@ pub fn Watch.observe(edit self, event: Event, counters: Counters, run: ProofOnly
     }
     :woke(condition, awakening) => @settle(condition, event, awakening)
     else => {}
+  }
+
+  if @assumptions.observe(event, run) is some(Breach { condition, wait, cause }) {
+    lapse = Lapse { condition, start: wait, cause, end: event, ending: :assigned }
+    keep_earlier(edit @first, lapse)
+    keep_earlier(edit @first_ran_on, lapse)
   }
 }
 
@@ -181,7 +190,7 @@ fn Watch.settle(edit self, condition: Condition, wakeup: Event, awakening: Awake
   if awakening is :ran_on { keep_earlier(edit @first_ran_on, lapse) }
 }
 
-// Tasks needn't run in the order that their promises broke. In a tie, the first to run is kept.
+// Lapses needn't end in the order that they broke. In a tie, the first to end is kept.
 fn keep_earlier(edit kept: Lapse?, lapse: Lapse) {
   if kept is some(earlier) and earlier.cause.step <= lapse.cause.step { return }
   kept = lapse

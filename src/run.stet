@@ -33,6 +33,17 @@ pub spec fn Run.is_met(self, condition: Int, step: Int) -> Bool {
     and is_true(formula, stage.machine.monitor.counters.values)
 }
 
+// Of the steps from `start` on, `step` is the first after which the condition is false.
+pub spec fn Run.first_fails(self, condition: Int, start: Int, step: Int) -> Bool {
+  start <= step
+    and not @is_met(condition, step)
+    and every earlier in start..step { @is_met(condition, earlier) }
+}
+
+pub spec fn Run.values(self, step: Int) -> [Int] {
+  if @stage(step) is some(stage) { stage.machine.monitor.counters.values } else { [] }
+}
+
 // The task takes none of the steps after `start`, up to and including `end`.
 pub spec fn Run.rests(self, task: Int, start: Int, end: Int) -> Bool {
   every step in start + 1..=end { not (@event(step) is some(event) and event.task == task) }
@@ -82,4 +93,29 @@ pub proof fn Run.step_is_orderly(self, step: Int) {
   claim every task: Task { @woken(step).count(turn => turn.task == task) <= 1 } by {
     if @stage(step) is some(stage) { stage.machine.monitor.woken_once(task) }
   }
+}
+
+pub proof fn Run.values_follow(self, step: Int) {
+  require @event(step) is not none
+  claim if @event(step)?.action is some(:assigned(counter, value)) {
+    counter < @values(step - 1).size
+      and @values(step) == @values(step - 1).with_item_at(counter, value)
+  } else {
+    @values(step) == @values(step - 1)
+  }
+}
+
+pub proof fn Run.wait_ends_when_met(self, step: Int) {
+  claim if @event(step)?.action is some(:passed(condition) | :woke(condition, :held)) {
+    @is_met(condition, step)
+  }
+
+  @keeps_its_tests(step)
+}
+
+proof fn Run.keeps_its_tests(self, step: Int) {
+  decreases step
+  claim if @stage(step) is some(stage) { stage.machine.monitor.counters.tests == @program.tests }
+
+  if step > 0 { @keeps_its_tests(step - 1) }
 }

@@ -98,6 +98,7 @@ pub fn summarize(program: Program, discipline: Discipline) -> Summary {
   proof watch.has_the_first(run, :any_lapse, machine.steps)
   proof watch.has_the_first(run, :ran_on, machine.steps)
   proof watch.has_missed_nothing(run, machine.steps)
+  proof lapses.nobody_is_misled_unseen(run, watch.first_ran_on)
 
   counters = machine.monitor.counters
   totals.steps = machine.steps

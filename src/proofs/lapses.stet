@@ -61,13 +61,23 @@ spec fn open_promise(run: Run, task: Int, step: Int) -> Promise? {
   if breaks { broken(promise, event) } else { promise }
 }
 
-// The lapse whose task wakes at this step.
+// The lapse that ends at this step.
 spec fn settled_lapse(run: Run, step: Int) -> Lapse? {
-  wakeup = try run.event(step)
-  :woke(condition, awakening) = wakeup.action else return none
-  promise = try open_promise(run, wakeup.task, step - 1)
+  end = try run.event(step)
+  :woke(condition, awakening) = end.action else {
+    breach = try breach_at(run, step)
+    return Lapse {
+      condition: breach.condition,
+      start: breach.wait,
+      cause: breach.cause,
+      end,
+      ending: :assigned,
+    }
+  }
+
+  promise = try open_promise(run, end.task, step - 1)
   cause = try promise.broken_by
-  Lapse { condition, start: promise.signal, cause, end: wakeup, ending: :woke(awakening) }
+  Lapse { condition, start: promise.signal, cause, end, ending: :woke(awakening) }
 }
 
 spec fn kept_lapse(run: Run, kind: Kind, step: Int) -> Lapse? {
@@ -195,8 +205,13 @@ proof fn lapse_is_settled(run: Run, lapse: Lapse) {
   require is_lapse(run, lapse)
   claim settled_lapse(run, lapse.end.step) == lapse
 
-  promise_stays_open(run, lapse.end.task, lapse.start.step, lapse.end.step - 1)
-  open_promise_is_real(run, lapse.end.task, lapse.end.step - 1)
+  if lapse.ending is :assigned {
+    breach_is_found(run, lapse.condition, lapse.start.step, lapse.end.step)
+    breach_is_real(run, lapse.end.step)
+  } else {
+    promise_stays_open(run, lapse.end.task, lapse.start.step, lapse.end.step - 1)
+    open_promise_is_real(run, lapse.end.task, lapse.end.step - 1)
+  }
 }
 
 proof fn kept_lapse_is_real(run: Run, kind: Kind, step: Int) {
@@ -209,6 +224,7 @@ proof fn kept_lapse_is_real(run: Run, kind: Kind, step: Int) {
   if step > 0 and run.event(step) is some(event) {
     run.step_is_orderly(step)
     kept_lapse_is_real(run, kind, step - 1)
+    breach_is_real(run, step)
     open_promise_is_real(run, event.task, step - 1)
     oldest_promise_is_next(run, event.task, step)
   }
@@ -276,5 +292,23 @@ pub proof fn Watch.has_missed_nothing(self, run: Run, end: Int) {
       breach_is_remembered(run, turn.task, start, step, end)
       promises_follow_the_queue(run, end)
     }
+  }
+}
+
+pub proof fn nobody_is_misled_unseen(run: Run, first: Lapse?) {
+  require is_first(run, :ran_on, first)
+  claim every condition: Condition {
+    every start: Int {
+      every end: Int {
+        if is_misled(run, condition, start, end) { first is some(lapse) and lapse.cause.step < end }
+      }
+    }
+  } by {
+    run.step_is_orderly(end)
+    breach_is_found(run, condition, start, end)
+    breach_is_real(run, end)
+    prove settled_lapse(run, end) is some(settled)
+      and is_lapse(run, settled)
+      and settled.is_of(:ran_on)
   }
 }

@@ -1,0 +1,185 @@
+// Why Assumptions finds each task that's misled. `open_assumption` says what it holds after each
+// step, and the lemmas lead from that to `is_misled`.
+part of assumptions
+
+data Assumption { condition: Condition, wait: Event, cause: Event? = none }
+
+spec fn lists_reads(lists: [List<Counter>], tests: [Test]) -> Bool {
+  lists.size == tests.size and every at, formula in tests {
+    every counter: Counter { lists[at].has(counter) == reads(formula, counter) }
+  }
+}
+
+spec fn holds(program: Program, condition: Int, values: [Int]) -> Bool {
+  program.tests.get(condition) is some(formula) and is_true(formula, values)
+}
+
+spec fn Ledger.index(self, task: Int, counter: Counter) -> Condition? {
+  (try @latest.get(task)).get(counter)
+}
+
+spec fn Ledger.entry(self, task: Task, condition: Condition) -> Assumption? {
+  holders = try @holders.get(condition)
+  if holders.unbroken.get(task) is some(wait) { return Assumption { condition, wait } }
+  (wait, cause) = try holders.broken.get(task)
+  Assumption { condition, wait, cause }
+}
+
+spec fn Ledger.about(self, task: Task, counter: Counter) -> Assumption? {
+  @entry(task, try @index(task, counter))
+}
+
+// An assumption can be found by each counter that its condition reads, and by no other.
+spec fn Ledger.is_indexed(self, program: Program) -> Bool {
+  every task: Task {
+    every counter: Counter {
+      every condition: Condition {
+        if @index(task, counter) == condition {
+          depends_on(program, condition, counter)
+        } else {
+          not depends_on(program, condition, counter) or @entry(task, condition) is none
+        }
+      }
+    }
+  }
+}
+
+spec fn unless_ended(program: Program, was: Assumption?, task: Int, event: Event) -> Assumption? {
+  assumption = try was
+  if event.task == task and lets_go(program, event.action, assumption.condition) {
+    none
+  } else {
+    was
+  }
+}
+
+spec fn broken_if(is_false: Bool, was: Assumption?, cause: Event) -> Assumption? {
+  assumption = try was
+  if is_false and assumption.cause is none { Assumption { ..assumption, cause } } else { was }
+}
+
+// What the task assumes about this counter just after the step.
+spec fn open_assumption(run: Run, task: Int, counter: Counter, step: Int) -> Assumption? {
+  if step <= 0 { return none }
+  event = try run.event(step)
+  if event.task == task
+      and event.action is :passed(condition) | :woke(condition, :held)
+      and depends_on(run.program, condition, counter) {
+    return Assumption { condition, wait: event }
+  }
+
+  kept = try unless_ended(run.program, open_assumption(run, task, counter, step - 1), task, event)
+  is_false = event.action is :assigned(assigned, _)
+    and depends_on(run.program, kept.condition, assigned)
+    and not run.is_met(kept.condition, step)
+  broken_if(is_false, kept, event)
+}
+
+spec fn false_assumption(run: Run, task: Int, counter: Counter, step: Int) -> Breach? {
+  Assumption { condition, wait, cause } = try open_assumption(run, task, counter, step)
+  if run.is_met(condition, step) { none } else { Breach { condition, wait, cause: try cause } }
+}
+
+// The broken assumption that ends in an assignment at this step.
+pub spec fn breach_at(run: Run, step: Int) -> Breach? {
+  event = try run.event(step)
+  :assigned(counter, _) = event.action else return none
+  false_assumption(run, event.task, counter, step - 1)
+}
+
+proof fn only_its_counters_change_it(run: Run, condition: Condition, step: Int) {
+  require run.event(step) is not none
+  claim if run.is_met(condition, step) != run.is_met(condition, step - 1) {
+    run.event(step)?.action is some(:assigned(counter, _))
+      and depends_on(run.program, condition, counter)
+  }
+
+  run.step_is_orderly(step)
+  run.values_follow(step)
+  if run.event(step)?.action is some(:assigned(counter, value))
+      and run.program.tests.get(condition) is some(formula)
+      and not reads(formula, counter) {
+    unread_counter_is_ignored(formula, run.values(step - 1), counter, value)
+  }
+}
+
+proof fn open_assumption_is_real(run: Run, task: Task, counter: Counter, step: Int) {
+  require run.reaches(step)
+  decreases step
+  claim if open_assumption(run, task, counter, step)
+      is some(Assumption { condition, wait, cause }) {
+    1 <= wait.step <= step
+      and run.has(wait)
+      and wait.task == task
+      and gets_past(wait.action, condition)
+      and depends_on(run.program, condition, counter)
+      and keeps_assuming(run, task, condition, wait.step, step)
+      and if cause is some(breaker) {
+        run.has(breaker)
+          and breaker.step <= step
+          and run.first_fails(condition, wait.step, breaker.step)
+      } else {
+        every between in wait.step..=step { run.is_met(condition, between) }
+      }
+  }
+
+  if step > 0 {
+    run.step_is_orderly(step)
+    run.wait_ends_when_met(step)
+    open_assumption_is_real(run, task, counter, step - 1)
+    if open_assumption(run, task, counter, step - 1) is some(earlier) {
+      only_its_counters_change_it(run, earlier.condition, step)
+    }
+  }
+}
+
+proof fn assumption_stays_open(
+  run: Run,
+  wait: Event,
+  condition: Condition,
+  counter: Counter,
+  step: Int,
+) {
+  require run.has(wait), wait.step <= step, run.reaches(step), gets_past(wait.action, condition)
+  require depends_on(run.program, condition, counter)
+  require keeps_assuming(run, wait.task, condition, wait.step, step)
+  decreases step
+  claim open_assumption(run, wait.task, counter, step) is some(open)
+    and open.wait == wait
+    and open.condition == condition
+
+  run.step_is_orderly(wait.step)
+  if step > wait.step {
+    run.step_is_orderly(step)
+    assumption_stays_open(run, wait, condition, counter, step - 1)
+  }
+}
+
+pub proof fn breach_is_real(run: Run, step: Int) {
+  claim if breach_at(run, step) is some(Breach { condition, wait, cause }) {
+    run.has(wait)
+      and run.has(cause)
+      and cause.step < step
+      and run.first_fails(condition, wait.step, cause.step)
+      and is_misled(run, condition, wait.step, step)
+  }
+
+  if run.event(step) is some(event) and event.action is :assigned(counter, _) {
+    run.step_is_orderly(step)
+    open_assumption_is_real(run, event.task, counter, step - 1)
+  }
+}
+
+pub proof fn breach_is_found(run: Run, condition: Condition, start: Int, end: Int) {
+  require is_misled(run, condition, start, end)
+  claim breach_at(run, end) is some(breach)
+    and breach.condition == condition
+    and breach.wait == run.event(start)
+
+  run.step_is_orderly(start)
+  run.step_is_orderly(end)
+  if run.event(start) is some(wait) and run.event(end)?.action is some(:assigned(counter, _)) {
+    assumption_stays_open(run, wait, condition, counter, end - 1)
+    open_assumption_is_real(run, wait.task, counter, end - 1)
+  }
+}
