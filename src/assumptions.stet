@@ -213,7 +213,6 @@ fn Assumptions.check_readers(edit self, counter: Counter, assignment: Event) {
   }
 
   for at, condition in @readers[counter] {
-    invariant identical(@ledger.latest, old @ledger.latest)
     invariant every task: Task {
       every other: Condition {
         @ledger.entry(task, other) == broken_if(
@@ -258,18 +257,8 @@ fn Ledger.assume(edit self, wait: Event, condition: Condition, counters: [Counte
     }
   }
 
-  for at, counter in counters {
+  for counter in counters {
     invariant @latest.size == old @latest.size
-    invariant every task: Task {
-      every other: Counter {
-        @index(task, other)
-          == if task == wait.task and counters[..at].has(other) {
-            some(condition)
-          } else {
-            (old self).index(task, other)
-          }
-      }
-    }
 
     @latest[wait.task][counter] = condition
   }

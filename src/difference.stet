@@ -49,6 +49,7 @@ pub fn first_difference(program: Program) -> Difference? {
       is_at(program, column, step, events[column], machines[column])
     }
 
+    // This is why the step that ends the loop is the first to differ.
     invariant every earlier in 1..=step { agree_at(program, earlier) }
 
     step += 1

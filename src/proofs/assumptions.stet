@@ -94,8 +94,6 @@ proof fn only_its_counters_change_it(run: Run, condition: Condition, step: Int) 
       and depends_on(run.program, condition, counter)
   }
 
-  run.step_is_orderly(step)
-  run.values_follow(step)
   if run.event(step)?.action is some(:assigned(counter, value))
       and run.program.tests.get(condition) is some(formula)
       and not reads(formula, counter) {
@@ -148,9 +146,7 @@ proof fn assumption_stays_open(
     and open.wait == wait
     and open.condition == condition
 
-  run.step_is_orderly(wait.step)
   if step > wait.step {
-    run.step_is_orderly(step)
     assumption_stays_open(run, wait, condition, counter, step - 1)
   }
 }
@@ -165,7 +161,6 @@ pub proof fn breach_is_real(run: Run, step: Int) {
   }
 
   if run.event(step) is some(event) and event.action is :assigned(counter, _) {
-    run.step_is_orderly(step)
     open_assumption_is_real(run, event.task, counter, step - 1)
   }
 }
@@ -177,7 +172,6 @@ pub proof fn breach_is_found(run: Run, condition: Condition, start: Int, end: In
     and breach.wait == run.event(start)
 
   run.step_is_orderly(start)
-  run.step_is_orderly(end)
   if run.event(start) is some(wait) and run.event(end)?.action is some(:assigned(counter, _)) {
     assumption_stays_open(run, wait, condition, counter, end - 1)
     open_assumption_is_real(run, wait.task, counter, end - 1)
