@@ -89,3 +89,29 @@ test "if an item is taken twice, a task is found to have run on" (
   if summary.values[0] < 0 { expect summary.first_ran_on is not none }
   if summary.first_ran_on is some(lapse) and lapse.condition == 0 { expect summary.values[0] < 0 }
 }
+
+// Ann gets past `filled`, and sleeps while Bob takes the item. Then she runs these statements.
+fn is_ann_misled(statements: Str) -> Bool {
+  text = """
+    counter items = 1 counter spare = 0 counter go = 0
+    condition filled: items + spare > 0 condition open: go > 0 condition sane: spare >= 0
+    task ann \{ enter \{ wait until filled; wait until open; {statements} } }
+    task bob \{ enter \{ items = 0; go = 1; signal open } }
+    """
+
+  summarize(compile(text), each(Discipline.all)).first_lapse is not none
+}
+
+test "an assignment to any counter that the condition reads counts, even if it changes nothing" {
+  expect is_ann_misled(each("items = 0", "spare = 0", "items = 1", "if go > 0 \{ items -= 1 }"))
+}
+
+test "a test of any counter that the condition reads ends the assumption, needed or not" {
+  look = each("wait unless sane", "if spare > 0 \{}", "if go > 0 or items > 0 \{}")
+  expect not is_ann_misled("{look}; items -= 1")
+}
+
+test "an assignment to another counter isn't noticed, and doesn't end the assumption" {
+  expect not is_ann_misled("go = items")
+  expect is_ann_misled("go = items; items -= 1")
+}

@@ -1,8 +1,8 @@
 #!/bin/sh
-# Runs a long program, a crowded one, a wide one and a deep one through $PROGRAM.
+# Runs a long program, two crowded ones, a wide one and a deep one through $PROGRAM.
 set -eu
 
-# Checks a row of the totals in the file out, whatever its spacing.
+# Checks a row of the report in the file out, whatever its spacing.
 expect_row() {
   tr -s ' ' < out | grep -qxF -- " $1" || { echo "expected '$1', but got:"; tail -20 out; exit 1; }
 }
@@ -21,6 +21,17 @@ awk 'BEGIN {
 }' | "$PROGRAM" > out
 expect_row 'wakeups 100000 100000 100000'
 expect_row 'final n 0 0 0'
+
+# 100,000 tasks assume a condition in their sleep, while it turns false and true 500,000 times.
+awk 'BEGIN {
+  printf "counter n = 1  counter go = 0  condition filled: n > 0  condition open: go > 0  task t0"
+  for (i = 1; i < 100000; i++) printf ", t%d", i
+  print " { enter { wait until filled; wait until open; n -= 1 } }"
+  print "task cook { enter { repeat 500000 { n = 0; n = 1 } go = 1; broadcast open } }"
+}' | "$PROGRAM" > out
+for discipline in handoff continue automatic; do
+  expect_row "$discipline: t1 assumes filled, which stops being true at step 300002"
+done
 
 # Each of 1,000 tasks has its own counter and wakes the next, so each wakeup needs just one recheck.
 awk 'BEGIN {
