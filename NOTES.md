@@ -1,24 +1,7 @@
 # Notes
 
 ## Open questions
-SPEC.md is a brief, and leaves these open. Each has the answer that the program uses.
-
-- **What is "the first difference"?** The first step that isn't the same under all three
-  disciplines. That's usually the first signal that finds a sleeper. It's reported apart from the
-  point where an assumption stops being true, which may come later or never.
-- **When does an assumption stop being true?** At the first step, from the signal up to the moment
-  the woken task runs, after which its condition is false. That counts even if the condition is true
-  again by the time the task runs, and the report says which happened.
-- **Is a task still assuming its condition once it's past the `wait`?** No, so nothing is reported
-  if it then gives up the monitor and loses the condition. In `wait until filled; signal other;
-  items -= 1`, handoff lets another task take the item at the signal, and the report says "none"
-  though `items` ends at -1. A second `wait` does the same under all three. Watching until the task
-  leaves would show both, but would also flag tasks that are done with their condition.
-- **Who runs when several tasks could?** There's one fixed schedule, first come first served. A run
-  without trouble doesn't show that another schedule would have none. With Bob declared before the
-  cook, examples/stolen.mon has no broken assumption. The alternative is to search the schedules.
-- **Should one discipline's overflow cost the whole report?** It does, though `--trace` still prints
-  the steps before it. The alternative is to report the other runs, and that one as far as it got.
+There are none.
 
 ## Rules that must always hold
 1. At most one task is active inside the monitor, and only that task changes a counter. It stays
@@ -29,15 +12,24 @@ SPEC.md is a brief, and leaves these open. Each has the answer that the program 
 4. With automatic rechecking, a task resumes only when its condition is true.
 5. With automatic rechecking, no eligible waiter is overlooked when the monitor falls free, though
    only the conditions that read a changed counter are rechecked.
-6. What's reported as first is first: no earlier step differs, and no assumption broke earlier.
+6. What's reported as first is first: no earlier step differs, and no assumption of either kind broke
+   earlier. Each broken assumption that's shown really happened, and "none" means that there's none.
 7. A signal, or a step of a broadcast, finds nobody only if nobody sleeps on its condition.
 8. A run ends only when no task can run, so each task has then finished or is asleep forever.
 
 ## Other rules
+- The first difference is the first step that isn't the same under all three disciplines. It's
+  reported apart from the first broken assumption, which may come at another step or never.
+- A signal's assumption stops being true at the first step, from the signal up to the moment the
+  woken task runs, after which its condition is false. That counts even if the condition is true
+  again by the time the task runs, and the report says which happened.
 - A signal wakes a sleeper even if its condition is false. That's reported as an assumption that was
   already false.
 - If no task runs on the first broken assumption, the first that a task does run on is shown too.
-  When one step breaks several, the one shown is that of the task that runs first.
+  When one step breaks several, the one shown is the one whose last row comes first.
+- An assumption that's lost after the wait counts as one that a task runs on. The totals' "false, ran
+  on" only counts wakeups.
+- A condition or an `if` reads every counter that it names, even one that its answer doesn't need.
 - A broken assumption is only called harmless if it's true again when the task wakes. A task that
   goes back to sleep has used up its signal, and may never get another.
 - A step is one assignment, `if`, `wait` or `signal`, or entering, leaving, waking or taking the
@@ -48,7 +40,8 @@ SPEC.md is a brief, and leaves these open. Each has the answer that the program 
   that costs a switch.
 - Storing the value that a counter already has isn't a change. Changing it and changing it back is.
 - A task's own test at a `wait` isn't counted as a recheck.
-- If several disciplines overflow, the error names the earliest, and in a tie the leftmost.
+- One discipline's overflow costs the whole report, though `--trace` still prints the steps before
+  it. If several overflow, the error names the earliest, and in a tie the leftmost.
 - A line ends in LF or CR LF. A lone CR counts as a space, so it doesn't end a comment.
 - A program needs a task, and each task has to enter the monitor.
 - Names are ASCII, and counters, conditions and tasks share one set of them.

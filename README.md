@@ -48,8 +48,30 @@ The other examples are a signal that comes too `early`, one that's `forgotten`, 
 for a mistake in the program or an overflow, 2 for a bad option or file, and 3 if output was lost.
 A closed pipe, as with `| head`, ends it quietly with 141.
 
-An assumption is watched from the signal until the woken task runs. So "none" doesn't mean that the
-condition is still true after that task has handed the monitor over, or slept at another `wait`.
+## What a task assumes
+There are two kinds of assumption. The one that's called first is the one that broke first.
+
+**From a signal until the woken task runs,** it assumes its condition. That's broken if the
+condition is false at any step in between, as it is above.
+
+**Once it's past a `wait` with its condition true,** whether it slept there or not, a task goes on
+assuming it. That lasts until the task leaves, or itself next tests or assigns a counter that the
+condition reads. Any `wait` or `if` that reads such a counter is a test, and an assignment counts
+even if it stores the same value. If it ends in an assignment, and the condition is false just
+before that, the assumption is broken. It stopped being true at the first step since the wait after
+which the condition was false. Here Ann does `wait until filled; go = 1; signal other; items -= 1`,
+and Bob takes the item at her signal.
+
+    handoff: ann assumes filled, which stops being true at step 13
+      step 8   line 7   ann wakes, filled true  filled is true
+      step 13  line 5   bob sets items to 0     <-- filled is false
+      step 18  line 10  ann sets items to -1    as if filled were still true
+
+Nothing is reported if the task left, or looked again, or the condition was true again in time.
+
+So "none" doesn't show that a program is right. An assignment to some other counter isn't noticed:
+had Ann ended with `eaten += 1`, the report would say "none". And there's one fixed schedule, so
+another might have trouble. With Bob declared before the cook, stolen.mon has no broken assumption.
 
 ## The disciplines
 | Name | A signal | When the monitor falls free, it goes to |
@@ -114,9 +136,9 @@ These hold for every compiled program, at each step of a run.
 These hold for the findings that the report is written from.
 - The disciplines take different steps at the first difference, and the same ones before it. If none
   is found, there's none. Each one's queues and counters are those just after that step.
-- The first broken assumption really happened, and no woken task's condition was false any earlier.
-  If none is found, there's none. The same goes for the first that a task runs on. A tie goes to the
-  task that runs first.
+- The first broken assumption really happened, and none of either kind broke any earlier. If none is
+  found, there's none of either kind. The same goes for the first that a task runs on, and every one
+  that's lost after a wait counts as such. A tie goes to the one that ends first.
 - The tasks that are asleep forever are just those that hadn't finished when the run ended. Each is
   listed once, under its own condition, which is rightly called true or false. Under automatic
   rechecking it's always false. The final counters are those at the run's end.
@@ -128,11 +150,12 @@ The rest is only tested. On made-up programs that use every kind of statement, s
 model checks each step and its line, the queues after it, and every byte that `--trace` and the
 report print. That covers what the proofs leave out:
 - that the text is compiled rightly, and that a task follows its code and finishes only at its end
+- that a step names the `if` that it tested, which decides the assumptions that it ends
 - the order of the urgent queue and of tasks that enter, which condition automatic rechecking serves
   first, and whom a broadcast wakes
 - that the queues don't differ before the steps do, and who runs next
 - the totals, and that the masks save the rechecks that they should
 - that there's a report unless a counter overflows, and that it says what was found
 
-Examples check the parser's complaints and the exit codes. A counter's overflow is checked at run
-time.
+Examples check the parser's complaints and the exit codes. The complaints about `while` and about a
+sum's signs are also tried all through made-up programs. A counter's overflow is checked at run time.
