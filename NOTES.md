@@ -12,8 +12,9 @@ There are none.
 4. With automatic rechecking, a task resumes only when its condition is true.
 5. With automatic rechecking, no eligible waiter is overlooked when the monitor falls free, though
    only the conditions that read a changed counter are rechecked.
-6. What's reported as first is first: no earlier step differs, and no assumption of either kind broke
-   earlier. Each broken assumption that's shown really happened, and "none" means that there's none.
+6. What's reported as first is first: no earlier step differs, and no assumption of either kind
+   broke earlier. Each broken assumption that's shown really happened, and "none" means that there's
+   none of either kind.
 7. A signal, or a step of a broadcast, finds nobody only if nobody sleeps on its condition.
 8. A run ends only when no task can run, so each task has then finished or is asleep forever.
 
@@ -27,8 +28,8 @@ There are none.
   already false.
 - If no task runs on the first broken assumption, the first that a task does run on is shown too.
   When one step breaks several, the one shown is the one whose last row comes first.
-- An assumption that's lost after the wait counts as one that a task runs on. The totals' "false, ran
-  on" only counts wakeups.
+- An assumption that's lost after the wait counts as one that a task runs on. In the totals,
+  "false, ran on" only counts wakeups.
 - A condition or an `if` reads every counter that it names, even one that its answer doesn't need.
 - A broken assumption is only called harmless if it's true again when the task wakes. A task that
   goes back to sleep has used up its signal, and may never get another.

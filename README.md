@@ -158,4 +158,5 @@ report print. That covers what the proofs leave out:
 - that there's a report unless a counter overflows, and that it says what was found
 
 Examples check the parser's complaints and the exit codes. The complaints about `while` and about a
-sum's signs are also tried all through made-up programs. A counter's overflow is checked at run time.
+sum's signs are also tried all through made-up programs. A counter's overflow is checked at run
+time.
