@@ -4,6 +4,7 @@
 There are none.
 
 ## Rules that must always hold
+Rules 1 to 9 hold in every order of turns.
 1. At most one task is active inside the monitor, and only that task changes a counter. It stays
    active until it leaves, sleeps or hands the monitor over.
 2. No task is lost or duplicated. Each is inside, in exactly one queue, or finished.
@@ -17,6 +18,13 @@ There are none.
    none of either kind.
 7. A signal, or a step of a broadcast, finds nobody only if nobody sleeps on its condition.
 8. A run ends only when no task can run, so each task has then finished or is asleep forever.
+9. The broken invariant that's shown is the first, and "none" means that every invariant was true
+   whenever a task left, slept or handed over. Checking changes no run, total or assumption.
+10. The search misses nothing: unless it gave up, a trouble that isn't listed happens in no order.
+    If it gave up after n turns, such a trouble shows in no order's first n turns.
+11. Each order that the search prints, given to `--order`, leads to that trouble under that
+    discipline, though an overflow still costs that report.
+12. A search stops by itself, and the same program always gets the same output.
 
 ## Other rules
 - The first difference is the first step that isn't the same under all three disciplines. It's
@@ -45,8 +53,14 @@ There are none.
   it. If several overflow, the error names the earliest, and in a tie the leftmost.
 - A line ends in LF or CR LF. A lone CR counts as a space, so it doesn't end a comment.
 - A program needs a task, and each task has to enter the monitor.
-- Names are ASCII, and counters, conditions and tasks share one set of them.
+- Names are ASCII, and counters, conditions, invariants and tasks share one set of them.
 - A `*`, `/` or `%` after a term of a sum is refused at that sign, as "a sum has only `+` and `-`".
 - A statement that starts with `while` is refused at that word, with the advice to use `wait until`
   or `repeat`, even outside the monitor. If a counter `while` is declared above, it's just a name.
 - Blocks may nest 1,000 deep, and so may a test's parentheses and `not`s. That protects the stack.
+- `invariant` starts a declaration only outside a task. Anywhere else it's just a name.
+- A name in `--order` is taken as it's written, so one with a space around it is no task's. The names
+  are checked after the program is read, so a mistake in the program is reported first.
+- Each discipline has the search's whole limit to itself. One that gives up after n turns still
+  lists what it had found in turn n + 1, even if it couldn't finish that turn.
+- The line for giving up has one form for every number, so it can say "0 turns" or "1 turns".
