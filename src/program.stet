@@ -34,6 +34,8 @@ pub data Program {
   condition_names: List<Text> = [],
   tests: List<Test> = [],
   choice_tests: List<Test> = [],
+  invariant_names: List<Text> = [],
+  invariants: List<Test> = [],
   task_names: List<Text> = [],
   starts: List<Address> = [],
   code: List<Instruction> = [],
@@ -60,13 +62,28 @@ fn Compiler.declaration(edit self) {
     @program.condition_names.push(@reader.declare(:condition, @program.condition_names.size))
     @reader.demand(":")
     @program.tests.push(@reader.formula())
+  } else if @reader.eat_keyword("invariant") {
+    @invariant_declaration()
   } else if @reader.eat_keyword("task") {
     @tasks()
   } else {
-    fail @reader.error("expected `counter`, `condition` or `task`")
+    fail @reader.error("expected `counter`, `condition`, `invariant` or `task`")
   }
 
   _ = @reader.eat(";")
+}
+
+fn Compiler.invariant_declaration(edit self) {
+  offset = @reader.mark()
+  name = @reader.declare(:invariant, @program.invariants.size)
+  @reader.demand(":")
+  formula = @reader.formula()
+  if not formula.evaluate(@program.initial_values) {
+    fail @reader.error_at(offset, "`{name}` is false at the start")
+  }
+
+  @program.invariant_names.push(name)
+  @program.invariants.push(formula)
 }
 
 // The tasks in one declaration share its code.

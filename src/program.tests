@@ -40,7 +40,7 @@ test "a repeat that does nothing is dropped" {
 
 test "mistakes are reported where they are" {
   expect complaint("") == "1:1: there are no tasks"
-  expect complaint("monitor m") == "1:1: expected `counter`, `condition` or `task`"
+  expect complaint("monitor m") == "1:1: expected `counter`, `condition`, `invariant` or `task`"
   expect complaint("counter a = 0\ntask a") == "2:6: `a` is already the name of a counter"
   expect complaint("task t \{}") == "1:6: this task never enters the monitor"
   expect complaint("task t \{\n enter \{}") == "1:8: this `\{` is never closed"
@@ -110,4 +110,28 @@ test "a counter may be called `while`, or begin with it" {
   original = compile(source)
   renamed = compile(source.replace("n0", each("while", "while_1")))
   expect Program { ..renamed, counter_names: original.counter_names } == original
+}
+
+test "an invariant that's false at the start is refused at its name" {
+  text = "counter items = -1\ninvariant stock: items >= 0\n" + `task cook { enter { items += 1 } }`
+  expect complaint(text) == "2:11: `stock` is false at the start"
+  expect compile(text.replace("-1", "0")).invariant_names == ["stock"]
+}
+
+test "an invariant shares the one set of names, and isn't a condition" {
+  expect complaint("counter n = 0 invariant n: n == 0")
+    == "1:25: `n` is already the name of a counter"
+  expect complaint("invariant i: 0 < 1 task i") == "1:25: `i` is already the name of an invariant"
+  expect complaint("invariant: 0 < 1") == "1:10: expected the name of an invariant"
+  expect complaint(`invariant i: 0 < 1 task t { enter { wait until i } }`)
+    == "1:48: `i` is an invariant, not a condition"
+}
+
+test "anything may be called `invariant`" {
+  text = `
+    counter N = 0 condition C: 0 < N invariant I: N >= 0
+    task T { enter { N += 1 N = N wait until C } }
+    `
+
+  expect compile(text.replace(each("N", "C", "I", "T"), "invariant")).code == compile(text).code
 }

@@ -20,7 +20,12 @@ const relation_signs: List<(Text, Relation)> = [
   (">", :greater),
 ]
 
-pub type Kind = counter | condition | task
+pub table Kind | noun: Str {
+  counter      | "a counter"
+  condition    | "a condition"
+  invariant    | "an invariant"
+  task         | "a task"
+}
 
 // A name's position is among the names of its kind.
 data Declared { kind: Kind, position: Size }
@@ -66,7 +71,7 @@ pub fn Reader.declare(edit self, kind: Kind, position: Size) -> Text {
   start = @mark()
   name = @name(kind)
   if @names.get(name) is some(earlier) {
-    fail @error_at(start, "`{name}` is already the name of a {earlier.kind.name}")
+    fail @error_at(start, "`{name}` is already the name of {earlier.kind.noun}")
   }
 
   @names[name] = Declared { kind, position }
@@ -80,7 +85,7 @@ pub fn Reader.look_up(edit self, kind: Kind) -> Size {
   declared =
     @names.get(name) else fail @error_at(start, "no {kind.name} `{name}` is declared above")
   if declared.kind != kind {
-    fail @error_at(start, "`{name}` is a {declared.kind.name}, not a {kind.name}")
+    fail @error_at(start, "`{name}` is {declared.kind.noun}, not {kind.noun}")
   }
 
   declared.position
@@ -92,7 +97,7 @@ fn Reader.name(edit self, kind: Kind) -> Text {
   start = @mark()
   word: Text = @input.eat_word(word_bytes)
   if word.is_empty() or word[0].is_digit() or keywords.has(word) {
-    fail @error_at(start, "expected the name of a {kind.name}")
+    fail @error_at(start, "expected the name of {kind.noun}")
   }
 
   word
