@@ -164,7 +164,8 @@ test "all that's printed for a made-up program agrees with the plain model" (
   seed: u64,
   has_several_waits: Bool,
 ) with scenarios {
-  drawn = if has_several_waits { Sketch.with_several_waits(seed) } else { Sketch(seed) }
+  plain = if has_several_waits { Sketch.with_several_waits(seed) } else { Sketch(seed) }
+  drawn = plain.with_invariants(seed)
   with_tool(() => {
     expect run_command("--trace", input: drawn.source()) == printout.with_trace(drawn)
   })
@@ -253,5 +254,63 @@ test "a reader that goes away ends the tool with 141" with scenarios {
     process = start_command("stolen")
     process.close_output()
     expect process.wait_for_exit(1m) == 141
+  })
+}
+
+test "an invariant can be false just while its task hands the monitor over" with scenarios {
+  input = """
+    counter purse = 2
+    counter till = 0
+    counter invariant = 0
+    condition paid: till > 0
+    invariant whole: purse + till == 2
+    invariant capped: purse + till <= 2
+    task clerk \{ enter \{ wait until paid; invariant += 1 } }
+    task buyer \{ enter \{
+      till += 1
+      signal paid
+      purse -= 1
+    } }
+    """
+
+  stdout = """
+    FIRST BROKEN ASSUMPTION
+      handoff: none
+      continue: none
+      automatic: none
+
+    FIRST BROKEN INVARIANT
+      handoff: whole is false at step 5, line 10: buyer hands over to clerk
+      continue: none
+      automatic: none
+
+    FIRST DIFFERENCE      handoff                    continue             automatic
+      step 5              buyer hands over to clerk  buyer readies clerk  buyer signals, ignored
+      at line             10                         10                   10
+      inside              clerk (woken)              buyer                buyer
+      urgent queue        buyer                      -                    -
+      entry queue         -                          clerk (woken)        -
+      asleep on paid      -                          -                    clerk
+      value of purse      2                          2                    2
+      value of till       1                          1                    1
+      value of invariant  0                          0                    0
+      who runs next       clerk, buyer               buyer, clerk         buyer, clerk
+
+    TOTALS                     handoff  continue  automatic
+      steps                         11        10         10
+      switches                       3         2          2
+      wakeups                        1         1          1
+        false, slept again           0         0          0
+        false, ran on                0         0          0
+      rechecks made                  -         -          1
+      rechecks saved by masks        -         -          1
+      final purse                    1         1          1
+      final till                     1         1          1
+      final invariant                1         1          1
+
+    """
+
+  with_tool(() => {
+    expect run_command("", input: input) == CommandResult { stdout }
   })
 }

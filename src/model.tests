@@ -1,5 +1,6 @@
 // A slow, plain monitor. It has no compiler, masks or remembered answers, and shares only types
 // with the real one.
+import ./invariants { Violation }
 import ./lapses { Lapse }
 import ./machine { Action, Event, Overflow }
 import ./monitor { Discipline }
@@ -80,6 +81,21 @@ pub fn History.totals(self) -> Totals {
     rechecks_made: @rechecks_made,
     rechecks_skipped: @rechecks_skipped,
   }
+}
+
+// Finds each invariant that's false after a step whose task is then no longer inside.
+pub fn all_violations(sketch: Sketch, frames: [Frame]) -> List<Violation> {
+  var found = List<Violation>()
+  for frame in frames {
+    if frame.state.inside == frame.event.task { continue }
+    for broken, formula in sketch.invariants {
+      if not holds(formula, frame.state.values) {
+        found.push(Violation { broken, event: frame.event })
+      }
+    }
+  }
+
+  found
 }
 
 // Finds every lapse by looking through a whole run, and returns them earliest first.

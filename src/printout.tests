@@ -25,7 +25,8 @@ pub fn with_trace(sketch: Sketch) -> CommandResult {
   step_count = runs.map(run => run.frames.size).max() else 0
   CommandResult {
     stdout: timeline(runs, step_count)
-      + "{assumptions(sketch, runs)}\n{difference(runs, step_count)}\n{totals(runs)}"
+      + "{assumptions(sketch, runs)}\n{broken_invariants(sketch, runs)}"
+      + "{difference(runs, step_count)}\n{totals(runs)}"
       + asleep_forever(sketch, runs),
   }
 }
@@ -77,6 +78,21 @@ fn story(lapse: Lapse) -> Text {
   verdict = if was_true { "stops being true" } else { "is already false" }
   "t{lapse.end.task} assumes {name}, which {verdict} at step {lapse.cause.step}\n"
     + format_table(rows, [])
+}
+
+fn broken_invariants(sketch: Sketch, runs: [History]) -> Text {
+  if sketch.invariants.is_empty() { return "" }
+  var text = "FIRST BROKEN INVARIANT\n"
+  for at, run in runs {
+    finding = model.all_violations(sketch, run.frames).first().map(first => {
+      event = first.event
+      "i{first.broken} is false at step {event.step}, line {event.line}: {words(event)}"
+    })
+
+    text.add("  {titles[at]}: {finding else "none"}\n")
+  }
+
+  text + "\n"
 }
 
 fn difference(runs: [History], step_count: Int) -> Text {

@@ -1,6 +1,7 @@
 // Words the findings, with a column for each discipline.
 import unicode
 import ./difference { Difference, Side, first_difference }
+import ./invariants { Violation }
 import ./lapses { Lapse }
 import ./machine { Event, Overflow }
 import ./monitor { Discipline, Monitor, Turn }
@@ -12,11 +13,9 @@ type Row = List<Text>
 
 pub fn report(program: Program) -> Text {
   summaries = summarize_all(program)
-  var sections: List<Text> = [
-    lapse_section(program, summaries),
-    difference_section(program),
-    totals_section(program, summaries),
-  ]
+  var sections: List<Text> = [lapse_section(program, summaries)]
+  if not program.invariants.is_empty() { sections.push(invariant_section(program, summaries)) }
+  sections += [difference_section(program), totals_section(program, summaries)]
   if summaries.any(summary => not summary.stranded.is_empty()) {
     sections.push(stranded_section(program, summaries))
   }
@@ -78,6 +77,22 @@ fn lapse_story(program: Program, lapse: Lapse) -> Text {
 
 fn story_row(program: Program, event: Event, remark: Str) -> Row {
   ["    step {event.step}", "line {event.line}", describe(program, event), remark]
+}
+
+fn invariant_section(program: Program, summaries: [Summary]) -> Text {
+  var text = "FIRST BROKEN INVARIANT\n"
+  for summary in summaries {
+    finding = summary.first_violation.map(first => violation_story(program, first)) else "none"
+    text.add("  {summary.discipline.title}: {finding}\n")
+  }
+
+  text
+}
+
+fn violation_story(program: Program, violation: Violation) -> Text {
+  Violation { broken, event } = violation
+  name = program.invariant_names[broken]
+  "{name} is false at step {event.step}, line {event.line}: {describe(program, event)}"
 }
 
 fn difference_section(program: Program) -> Text {

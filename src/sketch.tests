@@ -1,5 +1,6 @@
 // Makes up small programs in which tasks often get in each other's way, and writes them as text.
 import random
+import ./model { holds }
 
 pub const counter_count = 3
 pub const condition_count = 3
@@ -47,6 +48,7 @@ pub data Sketch {
   conditions: List<Formula>,
   teams: List<Team>,
   choices: List<Formula>,  // These are the tests of the `if`s, in the order that they're written.
+  invariants: List<Formula> = [],
 }
 
 type Artist {
@@ -78,6 +80,18 @@ pub fn Sketch.with_several_waits(seed: u64) -> Sketch {
     teams: List.filled_by(team_count, _ => artist.waiting_team()),
     choices: artist.choices,
   }
+}
+
+// Adds up to three invariants, which are true at the start.
+pub fn Sketch.with_invariants(self, seed: u64) -> Sketch {
+  var artist = Artist { rng: random.new(~seed) }
+  count = artist.rng.below(4)
+  invariants = List<Formula>.filled_by(count, _ => {
+    formula = artist.formula(0)
+    if holds(formula, @values) { formula } else { :opposite(formula) }
+  })
+
+  Sketch { ..self, invariants }
 }
 
 fn Artist.flag_test(edit self, counter: Size) -> Formula {
@@ -215,6 +229,7 @@ pub fn Sketch.source(self) -> Text {
     page.add_block(team.body)
   }
 
+  for at, formula in @invariants { page.text.add("\ninvariant i{at}: {formula.source()}") }
   page.text
 }
 

@@ -2,6 +2,7 @@
 import ./assumptions { is_misled }
 import ./counters { Condition }
 import ./expression
+import ./invariants { Violation, is_first_violation, violation_at }
 import ./lapses { Lapse, Watch, is_broken_at, is_first }
 import ./machine { Event, Machine }
 import ./monitor { Discipline, Monitor, Task }
@@ -28,6 +29,7 @@ pub data Summary {
   stranded: List<Stranded>,
   first_lapse: Lapse?,
   first_ran_on: Lapse?,
+  first_violation: Violation?,
 }
 
 pub fn summarize(program: Program, discipline: Discipline) -> Summary {
@@ -59,6 +61,11 @@ pub fn summarize(program: Program, discipline: Discipline) -> Summary {
     }
   }
 
+  // The broken invariant that it reports really was, and is the first.
+  claim if succeeds {
+    is_first_violation(run, result.totals.steps, result.first_violation)
+  }
+
   // It runs until no task can, and reports the counters and the sleepers that are left.
   claim if succeeds {
     run.reaches(result.totals.steps)
@@ -81,18 +88,22 @@ pub fn summarize(program: Program, discipline: Discipline) -> Summary {
   }
 
   var machine = Machine(program, discipline), watch = Watch(program)
-  var totals = Totals {}, last_task: Task? = none
+  var totals = Totals {}, last_task: Task? = none, first_violation: Violation? = none
   while machine.step() is some(event) {
     invariant run.reaches(machine.steps), identical(run.stage(machine.steps)?.machine, machine)
     invariant machine.monitor.counters.tests == program.tests, machine.steps >= 0
     invariant machine.monitor.discipline == discipline,
       machine.monitor.task_count == program.starts.size
     invariant watch.has_seen(run, machine.steps)
+    invariant is_first_violation(run, machine.steps, first_violation)
 
     if last_task is some(last) and last != event.task { totals.switches += 1 }
     last_task = event.task
     totals.count_wakeup(event)
     watch.observe(event, machine.monitor.counters, proof_only(run))
+    if first_violation is none {
+      first_violation = violation_at(program, event, machine.monitor.counters.values)
+    }
   }
 
   proof watch.has_the_first(run, :any_lapse, machine.steps)
@@ -111,6 +122,7 @@ pub fn summarize(program: Program, discipline: Discipline) -> Summary {
     stranded: stranded(machine.monitor),
     first_lapse: watch.first,
     first_ran_on: watch.first_ran_on,
+    first_violation,
   }
 }
 

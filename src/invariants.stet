@@ -1,0 +1,52 @@
+// Checks a program's invariants, which have to be true whenever a task gives up the monitor.
+import ./expression { is_true }
+import ./machine { Action, Event }
+import ./program { Program }
+import ./run { Run }
+
+// An invariant's position in the list of invariants.
+pub type Invariant = Size
+
+pub data Violation { broken: Invariant, event: Event }
+
+// A task leaves, sleeps or hands over at this step, and the invariant is false just after it.
+pub spec fn is_violated(run: Run, broken: Int, step: Int) -> Bool {
+  run.event(step) is some(event)
+    and event.action is :left | :slept(_) | :woke(_, :slept_again) | :signaled(_, :handed_to(_))
+    and run.program.invariants.get(broken) is some(formula)
+    and not is_true(formula, run.values(step))
+}
+
+// Of the violations up to step `end`, this is the first, and in a tie the first declared. It's none
+// only if there are none.
+pub spec fn is_first_violation(run: Run, end: Int, found: Violation?) -> Bool {
+  if found is some(Violation { broken, event })
+      and not (run.has(event) and event.step <= end and is_violated(run, broken, event.step)) {
+    return false
+  }
+
+  every step in 1..=end {
+    every other: Invariant {
+      if is_violated(run, other, step) {
+        found is some(first)
+          and (first.event.step < step or (first.event.step == step and first.broken <= other))
+      }
+    }
+  }
+}
+
+// Takes a step, with the counters as it left them.
+pub fn violation_at(program: Program, event: Event, values: [Int]) -> Violation? {
+  if not gives_up_monitor(event.action) { return none }
+  broken = try program.invariants.find_where(formula => not formula.evaluate(values))
+  Violation { broken, event }
+}
+
+fn gives_up_monitor(action: Action) -> Bool {
+  match action {
+    :left | :slept(_) => true
+    :woke(_, awakening) => awakening is :slept_again
+    :signaled(_, outcome) => outcome is :handed_to(_)
+    :entered | :returned | :assigned(_, _) | :branched(_, _) | :passed(_) => false
+  }
+}
