@@ -87,8 +87,9 @@ pub fn Machine.new(program: Program, discipline: Discipline) -> Machine {
   Machine { program, monitor, contexts }
 }
 
-// Takes the next step, or returns none if no task can run.
-pub fn Machine.step(edit self) -> Event? {
+// Takes the next step, or returns none if no task can run. If the step begins a turn, the chosen
+// task has that if it may.
+pub fn Machine.step(edit self, chosen: Task? = none) -> Event? {
   claim @monitor.discipline == old @monitor.discipline,
     @monitor.task_count == old @monitor.task_count
   claim @monitor.counters.tests == old @monitor.counters.tests
@@ -103,6 +104,8 @@ pub fn Machine.step(edit self) -> Event? {
       and identical(@monitor.sleepers, old @monitor.sleepers)
       and @monitor.finished == old @monitor.finished
   }
+
+  claim if succeeds and result is some(event) { (old @monitor).respects(chosen, event.task) }
 
   // While a task is active, no other takes a step. While none is, no counter changes.
   claim if old @monitor.owner is :active(task) {
@@ -243,7 +246,7 @@ pub fn Machine.step(edit self) -> Event? {
     return @record(task, line, action)
   }
 
-  turn = try @monitor.dispatch()
+  turn = try @monitor.dispatch(chosen)
   proof @monitor.woken_once(turn.task)
   context = @contexts[turn.task]
   line = if turn.reason is :returning { context.last_line } else { @program.code[context.at].line }

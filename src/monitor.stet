@@ -62,21 +62,39 @@ pub spec fn is_among(task: Task, queue: Deque<Sleeper>) -> Bool {
 }
 
 // Nobody has the monitor, is lined up for it, or would be woken by automatic rechecking.
-pub spec fn Monitor.is_idle(self) -> Bool {
-  @owner is :free
-    and @entry.size == 0
-    and @urgent.size == 0
-    and every condition, queue in @sleepers {
-      if @discipline is :automatic and queue.size > 0 {
-        not is_true(@counters.tests[condition], @counters.values)
-      }
+pub spec fn Monitor.is_idle(self) -> Bool { @goes_to_entry() and @entry.size == 0 }
+
+// It's free, and neither the urgent queue nor automatic rechecking has a task for it.
+pub spec fn Monitor.goes_to_entry(self) -> Bool {
+  @owner is :free and @urgent.size == 0 and every condition, queue in @sleepers {
+    if @discipline is :automatic and queue.size > 0 {
+      not is_true(@counters.tests[condition], @counters.values)
     }
+  }
+}
+
+// The task is in the entry queue, and isn't a woken task that's behind another.
+pub spec fn may_have_turn(entry: [Turn], task: Int) -> Bool {
+  any place, turn in entry { turn.task == task and not is_held_back(entry, place) }
+}
+
+spec fn is_held_back(entry: [Turn], place: Int) -> Bool {
+  entry.get(place)?.reason is some(:woken(_)) and woken_in(entry[..place]).size > 0
+}
+
+spec fn woken_in(entry: [Turn]) -> [Turn] { entry.filter(turn => turn.reason is :woken(_)) }
+
+// If a turn begins, it's the chosen task's if that may have it, and otherwise the front task's.
+pub spec fn Monitor.respects(self, chosen: Task?, next: Task) -> Bool {
+  if not @goes_to_entry() { return true }
+  if chosen is some(task) and may_have_turn(@entry.items(), task) { return next == task }
+  @entry.items().first()?.task == next
 }
 
 // The tasks that a signal has woken and that have yet to run, in the order that they will.
 pub spec fn Monitor.woken(self) -> [Turn] {
   if @owner is :handed(turn) { return [turn] }
-  @entry.items().filter(turn => turn.reason is :woken(_))
+  woken_in(@entry.items())
 }
 
 pub proof fn Monitor.woken_once(self, task: Task) {
@@ -112,8 +130,55 @@ pub fn Monitor.new(
   }
 }
 
-// Makes the next task active, or returns none if no task can run.
-pub fn Monitor.dispatch(edit self) -> Turn? {
+// Returns the task's place in the entry queue, if it may have the next turn.
+pub fn place_for_turn(entry: Deque<Turn>, task: Task) -> Size? {
+  claim (result is not none) == may_have_turn(entry.items(), task)
+  claim if result is some(place) {
+    entry.items().get(place)?.task == task and not is_held_back(entry.items(), place)
+  }
+
+  var is_behind_woken = false
+  for place, turn in entry {
+    invariant is_behind_woken == (woken_in(entry.items()[..place]).size > 0)
+
+    is_woken = turn.reason is :woken(_)
+    if turn.task == task and not (is_woken and is_behind_woken) { return place }
+    is_behind_woken = is_behind_woken or is_woken
+  }
+
+  none
+}
+
+fn take_turn(edit entry: Deque<Turn>, chosen: Task?) -> Turn? {
+  spec was = (old entry).items()
+  claim result?.task
+    == if chosen is some(task) and may_have_turn(was, task) { chosen } else { was.first()?.task }
+  claim if result is none { entry.size == 0 }
+  claim every turn in entry.items() { was.has(turn) }
+  claim if result is some(taken) { was.has(taken) }
+  claim every task: Task {
+    entry.items().count(turn => turn.task == task) + Int(result?.task == task)
+      == was.count(turn => turn.task == task)
+  }
+
+  // Woken tasks stay in order, and only the first of them can be taken.
+  claim if result is some(taken) and taken.reason is :woken(_) {
+    woken_in(was) == [taken] + woken_in(entry.items())
+  } else {
+    woken_in(was) == woken_in(entry.items())
+  }
+
+  if chosen is some(task) and place_for_turn(entry, task) is some(place) {
+    prove was == was[..place] + [was[place]] + was[place + 1..]
+    return entry.remove(place)
+  }
+
+  entry.pop_front()
+}
+
+// Makes the next task active, or returns none if no task can run. If the monitor goes to the entry
+// queue, the chosen task has the turn if it may, and otherwise the one at the front does.
+pub fn Monitor.dispatch(edit self, chosen: Task? = none) -> Turn? {
   // A task is only let in when nobody is active.
   require @owner is not :active(_)
   proved require @owner is not :active(_)
@@ -126,6 +191,8 @@ pub fn Monitor.dispatch(edit self) -> Turn? {
   // Nobody gets in ahead of a task that was handed the monitor, and no counter changes on the way.
   claim if old @owner is :handed(turn) { result == turn }
   claim @counters.values == old @counters.values
+
+  claim if result is some(turn) { (old self).respects(chosen, turn.task) }
 
   // Only automatic rechecking lets a sleeper in, and it says which condition that task slept on.
   claim every condition, queue in old @sleepers {
@@ -146,9 +213,9 @@ pub fn Monitor.dispatch(edit self) -> Turn? {
         and (old @sleepers)[condition].items().first() is some(eligible)
         and is_true(@counters.tests[condition], @counters.values) {
       result is some(turn)
-        and turn.reason is :woken(chosen)
-        and chosen < @sleepers.size
-        and (old @sleepers)[chosen].items().first() is some(first)
+        and turn.reason is :woken(served)
+        and served < @sleepers.size
+        and (old @sleepers)[served].items().first() is some(first)
         and first.task == turn.task
         and first.ticket <= eligible.ticket
     }
@@ -161,7 +228,7 @@ pub fn Monitor.dispatch(edit self) -> Turn? {
   } else if @urgent.pop_front() is some(task) {
     Turn { task, reason: :returning }
   } else {
-    try @entry.pop_front()
+    try take_turn(edit @entry, chosen)
   }
 
   @owner = :active(turn.task)

@@ -89,3 +89,36 @@ test "when two conditions come true at once, both sleepers run, the older first"
   expect monitor.finish() == Turn { task: bob, reason: :woken(0) }
   expect monitor.counters.rechecks_made == 2
 }
+
+test "a chosen task has the turn, and the others keep their places" {
+  var monitor = three_tasks(each(Discipline.all))
+  expect monitor.dispatch(bob) == Turn { task: bob, reason: :entering }
+  expect monitor.entry.map(turn => turn.task) == [ann, cy]
+}
+
+test "a woken task may pass a newcomer, but not another woken task" {
+  var monitor = three_tasks(:signal_and_continue)
+  monitor.enter_and_sleep(ann, 0)
+  monitor.enter_and_sleep(bob, 1)
+  _ = monitor.dispatch()
+  expect monitor.signal(1) == :readied(bob) and monitor.signal(0) == :readied(ann)
+  monitor.leave(comes_back: true)
+  expect [ann, bob, cy].map(task => place_for_turn(monitor.entry, task)) == [none, 0, 2]
+
+  monitor = about_to_signal(:signal_and_continue)
+  _ = monitor.signal(0)
+  monitor.leave(comes_back: false)
+  expect monitor.dispatch(ann) == Turn { task: ann, reason: :woken(0) }
+}
+
+test "a handoff, the urgent queue and automatic rechecking come before a chosen task" {
+  var monitor = about_to_signal(:handoff)
+  _ = monitor.signal(0)
+  expect monitor.dispatch(cy)?.task == ann
+  monitor.leave(comes_back: false)
+  expect monitor.dispatch(cy)?.task == bob
+
+  monitor = about_to_signal(:automatic)
+  monitor.leave(comes_back: false)
+  expect monitor.dispatch(cy)?.task == ann
+}
