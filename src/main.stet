@@ -1,4 +1,4 @@
-// whoruns [--trace] [FILE]
+// whoruns [--trace] [--order NAMES] [FILE]
 //
 // Runs a monitor program under three wakeup disciplines, and reports how they differ.
 import cli
@@ -6,6 +6,7 @@ import io
 import scan
 import system
 import ./machine { Overflow }
+import ./order { UnknownTask, parse_order }
 import ./program { Program, compile }
 import ./report { report }
 import ./timeline { write_timeline }
@@ -14,13 +15,14 @@ import ./timeline { write_timeline }
 // shows where they differ. With no FILE, it reads standard input.
 data Options {
   file: cli.FileOrDash?,
-  trace: Bool,  // first list every step, side by side
+  trace: Bool,   // first list every step, side by side
+  order: Text?,  // give the turns to these tasks, as in ann,cook,bob
 }
 
-Options is cli.Cli { file as "FILE" }
+Options is cli.Cli { file as "FILE", order as "--order NAMES" }
 
 // The ways that a run can fail. Each one holds the message for the user.
-type Failure = bad_program(Text) | read_failed(Text) | write_failed(Text)
+type Failure = bad_program(Text) | bad_order(Text) | read_failed(Text) | write_failed(Text)
 
 fn read_source(file: cli.FileOrDash?) -> Text {
   bytes = io.reader_or_stdin(file?.path()).read_all() catch e { fail Failure.read_failed("{e}") }
@@ -34,9 +36,14 @@ fn run(options: Options) {
     fail Failure.bad_program("line {e.line}, column {e.column}: {e.message}")
   }
 
+  turns = options.order.map(names => parse_order(program, names)) catch UnknownTask { name } {
+    problem = if name.is_empty() { "a name is empty" } else { "there's no task `{name}`" }
+    fail Failure.bad_order("--order: {problem}")
+  }
+
   io.with_stdout(add => {
-    if options.trace { write_timeline(program, add) }
-    add(report(program))
+    if options.trace { write_timeline(program, turns else [], add) }
+    add(report(program, turns else []))
   }) catch e {
     fail match e {
       Overflow(overflow) => Failure.bad_program(overflow_message(program, overflow))
@@ -61,7 +68,7 @@ fn main() -> u8 {
   run(options) catch failure {
     return match failure {
       :bad_program(message) => report_error(1, message)
-      :read_failed(message) => report_error(2, message)
+      :bad_order(message) | :read_failed(message) => report_error(2, message)
       :write_failed(message) => report_error(3, message)
     }
   }

@@ -44,15 +44,16 @@ type Model {
   discipline: Discipline,
   state: State,
   chores: List<List<Chore>>,
+  order: List<Size>,  // These are the names that haven't been used up.
   changed: List<Size> = [],
   history: History = History {},
 }
 
-pub fn history(sketch: Sketch, discipline: Discipline) -> History {
+pub fn history(sketch: Sketch, discipline: Discipline, order: [Size] = []) -> History {
   tasks = sketch.teams.flat_map(team => team.tasks)
   state = State { entry: tasks, values: sketch.values }
   chores = sketch.teams.flat_map(team => List.filled(team.tasks.size, unrolled(team.body)))
-  var model = Model { sketch, discipline, state, chores }
+  var model = Model { sketch, discipline, state, chores, order }
   while (model.state.inside else model.choose_next()) is some(task) {
     model.state.inside = task
     Chore { line, work } = model.chores[task].remove(0)
@@ -62,7 +63,7 @@ pub fn history(sketch: Sketch, discipline: Discipline) -> History {
     }
 
     event = Event { step, task, line, action }
-    waiting = tasks.filter(other => model.chores[other].first()?.work is some(:wake(_, _)))
+    waiting = tasks.filter(other => model.is_waiting(other))
     model.history.frames.push(Frame { event, state: model.state, waiting })
   }
 
@@ -237,8 +238,15 @@ fn Model.choose_next(edit self) -> Size? {
   }
 
   if @state.urgent.size > 0 { return @state.urgent.remove(0) }
-  if @state.entry.size > 0 { @state.entry.remove(0) } else { none }
+  first_woken = @state.entry.first_where(task => @is_waiting(task))
+  allowed = @state.entry.filter(task => not @is_waiting(task) or task == first_woken)
+  while @order.size > 0 and not allowed.has(@order[0]) { @order.remove(0) }
+  next = if @order.size > 0 { @order.remove(0) } else { try @state.entry.first() }
+  @state.entry.retain(task => task != next)
+  next
 }
+
+fn Model.is_waiting(self, task: Size) -> Bool { @chores[task].first()?.work is some(:wake(_, _)) }
 
 fn Model.count_rechecks(edit self) {
   for condition in 0..condition_count {

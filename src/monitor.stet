@@ -130,6 +130,30 @@ pub fn Monitor.new(
   }
 }
 
+// Its next step begins a turn, unless the run has ended. These tests don't count as rechecks.
+pub fn Monitor.is_between_turns(self) -> Bool {
+  claim result == @goes_to_entry()
+
+  @owner is :free
+    and @urgent.is_empty()
+    and not (@discipline is :automatic and @has_eligible_sleeper())
+}
+
+// Some task is asleep on a condition that's true.
+pub fn Monitor.has_eligible_sleeper(self) -> Bool {
+  claim result == any condition, queue in @sleepers {
+    queue.size > 0 and is_true(@counters.tests[condition], @counters.values)
+  }
+
+  for condition, queue in @sleepers {
+    if not queue.is_empty() and @counters.tests[condition].evaluate(@counters.values) {
+      return true
+    }
+  }
+
+  false
+}
+
 // Returns the task's place in the entry queue, if it may have the next turn.
 pub fn place_for_turn(entry: Deque<Turn>, task: Task) -> Size? {
   claim (result is not none) == may_have_turn(entry.items(), task)

@@ -11,8 +11,8 @@ const titles: List<Text> = ["handoff", "continue", "automatic"]
 
 type Row = List<Text>
 
-pub fn with_trace(sketch: Sketch) -> CommandResult {
-  runs = Discipline.all.map(discipline => model.history(sketch, discipline))
+pub fn with_trace(sketch: Sketch, order: [Size] = []) -> CommandResult {
+  runs = Discipline.all.map(discipline => model.history(sketch, discipline, order))
   if runs.filter_map(run => run.overflow).min_by(overflow => overflow.step) is some(first) {
     return CommandResult {
       exit_code: 1,

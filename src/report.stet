@@ -4,18 +4,18 @@ import ./difference { Difference, Side, first_difference }
 import ./invariants { Violation }
 import ./lapses { Lapse }
 import ./machine { Event, Overflow }
-import ./monitor { Discipline, Monitor, Turn }
+import ./monitor { Discipline, Monitor, Task, Turn }
 import ./program { Program }
 import ./summary { Summary, summarize }
 import ./wording { describe, task_list }
 
 type Row = List<Text>
 
-pub fn report(program: Program) -> Text {
-  summaries = summarize_all(program)
+pub fn report(program: Program, order: [Task] = []) -> Text {
+  summaries = summarize_all(program, order)
   var sections: List<Text> = [lapse_section(program, summaries)]
   if not program.invariants.is_empty() { sections.push(invariant_section(program, summaries)) }
-  sections += [difference_section(program), totals_section(program, summaries)]
+  sections += [difference_section(program, order), totals_section(program, summaries)]
   if summaries.any(summary => not summary.stranded.is_empty()) {
     sections.push(stranded_section(program, summaries))
   }
@@ -24,10 +24,12 @@ pub fn report(program: Program) -> Text {
 }
 
 // If several runs overflow, it fails with the earliest, which is where a trace stops.
-fn summarize_all(program: Program) -> List<Summary> {
+fn summarize_all(program: Program, order: [Task]) -> List<Summary> {
   var summaries = List<Summary>(), overflows = List<Overflow>()
   for discipline in Discipline.all {
-    summaries.push(summarize(program, discipline)) catch overflow { overflows.push(overflow) }
+    summaries.push(summarize(program, discipline, order)) catch overflow {
+      overflows.push(overflow)
+    }
   }
 
   if overflows.min_by(overflow => overflow.step) is some(earliest) { fail earliest }
@@ -95,8 +97,8 @@ fn violation_story(program: Program, violation: Violation) -> Text {
   "{name} is false at step {event.step}, line {event.line}: {describe(program, event)}"
 }
 
-fn difference_section(program: Program) -> Text {
-  Difference { step, sides } = first_difference(program)
+fn difference_section(program: Program, order: [Task]) -> Text {
+  Difference { step, sides } = first_difference(program, order)
     else return "FIRST DIFFERENCE\n  None: all three disciplines take the same steps.\n"
 
   var rows: List<Row> = [

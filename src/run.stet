@@ -1,20 +1,46 @@
-// A program's whole run under one discipline, for claims to speak of. Nothing stores a run: step n
-// is whatever the real machine does on the nth call of `step`.
+// A program's whole run under one discipline and in one order, for claims to speak of. Nothing
+// stores a run: step n is whatever the real machine does on the nth call of `step`.
 import ./expression { is_true }
 import ./machine { Event, Machine, wakes_in_order }
 import ./monitor { Discipline, Task, Turn }
+import ./order { Runner, next_name }
 import ./program { Program }
 
-pub spec data Run { program: Program, discipline: Discipline }
+pub spec data Run { program: Program, discipline: Discipline, order: List<Task> }
 
 // A step, and the machine just after it. There's no event at the start, or once the run has ended.
-pub data Stage { event: Event?, machine: Machine }
+pub spec data Stage { event: Event?, machine: Machine, names_used: Int }
 
 // There's no stage after the one that finds the run ended, or from an overflow on.
 pub spec fn Run.stage(self, step: Int) -> Stage? {
-  if step <= 0 { return first_stage(@program, @discipline) }
+  opaque
+
+  if step <= 0 {
+    return Stage { event: none, machine: try first_machine(@program, @discipline), names_used: 0 }
+  }
+
   earlier = try @stage(step - 1)
-  if step > 1 and earlier.event is none { none } else { next_stage(earlier.machine) }
+  if step > 1 and earlier.event is none { return none }
+
+  monitor = earlier.machine.monitor
+  position = next_name(@order, earlier.names_used, monitor.entry.items())
+  is_turn = monitor.goes_to_entry()
+  (event, machine) =
+    try after_step(earlier.machine, if is_turn { @order.get(position) } else { none })
+  Stage {
+    event,
+    machine,
+    names_used: if is_turn { min(position + 1, @order.size) } else { earlier.names_used },
+  }
+}
+
+// The runner has taken this run's steps so far, and the last was this one.
+pub spec fn Run.is_at(self, step: Int, runner: Runner) -> Bool {
+  @stage(step) is some(stage)
+    and identical(stage.machine, runner.machine)
+    and stage.names_used == runner.names_used
+    and runner.names_used <= @order.size
+    and runner.order == @order
 }
 
 pub spec fn Run.event(self, step: Int) -> Event? { @stage(step)?.event }
@@ -57,14 +83,14 @@ pub spec fn Run.has_ended_by(self, step: Int) -> Bool {
   @stage(step) is some(stage) and stage.machine.monitor.is_idle()
 }
 
-fn first_stage(program: Program, discipline: Discipline) -> Stage? {
-  Stage { event: none, machine: Machine(program, discipline) }
+fn first_machine(program: Program, discipline: Discipline) -> Machine? {
+  Machine(program, discipline)
 }
 
-fn next_stage(earlier: Machine) -> Stage? {
+fn after_step(earlier: Machine, chosen: Task?) -> (Event?, Machine)? {
   var machine = copy earlier
-  event = machine.step() catch _ { return none }
-  Stage { event, machine }
+  event = machine.step(chosen) catch _ { return none }
+  (event, machine)
 }
 
 pub proof fn nothing_follows_the_end(run: Run, end: Int, later: Int) {

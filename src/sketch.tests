@@ -94,6 +94,14 @@ pub fn Sketch.with_invariants(self, seed: u64) -> Sketch {
   Sketch { ..self, invariants }
 }
 
+// Makes up a list of its tasks, which often has names to drop, and often runs out.
+pub fn Sketch.made_up_order(self, seed: u64) -> List<Size> {
+  var rng = random.new(seed)
+  tasks = @teams.flat_map(team => team.tasks)
+  size = rng.between(1, 4 * tasks.size)
+  List.filled_by(size, _ => tasks[rng.below(tasks.size)])
+}
+
 fn Artist.flag_test(edit self, counter: Size) -> Formula {
   is_set: Formula =
     :compare([Term { operand: :counter(counter) }], :greater, [Term { operand: :number(0) }])

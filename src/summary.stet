@@ -4,8 +4,9 @@ import ./counters { Condition }
 import ./expression
 import ./invariants { Violation, is_first_violation, violation_at }
 import ./lapses { Lapse, Watch, is_broken_at, is_first }
-import ./machine { Event, Machine }
+import ./machine { Event }
 import ./monitor { Discipline, Monitor, Task }
+import ./order { Runner }
 import ./program { Program }
 import ./run { Run }
 
@@ -32,8 +33,8 @@ pub data Summary {
   first_violation: Violation?,
 }
 
-pub fn summarize(program: Program, discipline: Discipline) -> Summary {
-  spec run = Run { program, discipline }
+pub fn summarize(program: Program, discipline: Discipline, order: [Task] = []) -> Summary {
+  spec run = Run { program, discipline, order }
 
   // The lapses that it reports really happened, and are the first.
   claim if succeeds {
@@ -87,39 +88,39 @@ pub fn summarize(program: Program, discipline: Discipline) -> Summary {
     every group in result.stranded { not group.is_true }
   }
 
-  var machine = Machine(program, discipline), watch = Watch(program)
+  var runner = Runner(program, discipline, order), watch = Watch(program)
   var totals = Totals {}, last_task: Task? = none, first_violation: Violation? = none
-  while machine.step() is some(event) {
-    invariant run.reaches(machine.steps), identical(run.stage(machine.steps)?.machine, machine)
-    invariant machine.monitor.counters.tests == program.tests, machine.steps >= 0
-    invariant machine.monitor.discipline == discipline,
-      machine.monitor.task_count == program.starts.size
-    invariant watch.has_seen(run, machine.steps)
-    invariant is_first_violation(run, machine.steps, first_violation)
+  while runner.step() is some(event) {
+    invariant run.reaches(runner.machine.steps), run.is_at(runner.machine.steps, runner)
+    invariant runner.machine.monitor.counters.tests == program.tests, runner.machine.steps >= 0
+    invariant runner.machine.monitor.discipline == discipline,
+      runner.machine.monitor.task_count == program.starts.size
+    invariant watch.has_seen(run, runner.machine.steps)
+    invariant is_first_violation(run, runner.machine.steps, first_violation)
 
     if last_task is some(last) and last != event.task { totals.switches += 1 }
     last_task = event.task
     totals.count_wakeup(event)
-    watch.observe(event, machine.monitor.counters, proof_only(run))
+    watch.observe(event, runner.machine.monitor.counters, proof_only(run))
     if first_violation is none {
-      first_violation = violation_at(program, event, machine.monitor.counters.values)
+      first_violation = violation_at(program, event, runner.machine.monitor.counters.values)
     }
   }
 
-  proof watch.has_the_first(run, :any_lapse, machine.steps)
-  proof watch.has_the_first(run, :ran_on, machine.steps)
-  proof watch.has_missed_nothing(run, machine.steps)
+  proof watch.has_the_first(run, :any_lapse, runner.machine.steps)
+  proof watch.has_the_first(run, :ran_on, runner.machine.steps)
+  proof watch.has_missed_nothing(run, runner.machine.steps)
   proof lapses.nobody_is_misled_unseen(run, watch.first_ran_on)
 
-  counters = machine.monitor.counters
-  totals.steps = machine.steps
+  counters = runner.machine.monitor.counters
+  totals.steps = runner.machine.steps
   totals.rechecks_made = counters.rechecks_made
   totals.rechecks_skipped = counters.rechecks_skipped
   Summary {
     discipline,
     totals,
     values: counters.values,
-    stranded: stranded(machine.monitor),
+    stranded: stranded(runner.machine.monitor),
     first_lapse: watch.first,
     first_ran_on: watch.first_ran_on,
     first_violation,

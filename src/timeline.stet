@@ -1,22 +1,23 @@
 // Lists every step of the three runs side by side.
 import io
 import unicode
-import ./machine { Event, Machine }
-import ./monitor { Discipline }
+import ./machine { Event }
+import ./monitor { Discipline, Task }
+import ./order { Runner }
 import ./program { Program }
 import ./wording { describe }
 
 // Each page is lined up by itself, so a long run is printed as it goes.
 const steps_per_page = 40
 
-pub fn write_timeline(program: Program, add: fn([u8]) fails io.Error) {
-  var machines = Discipline.all.map(discipline => Machine(program, discipline))
+pub fn write_timeline(program: Program, order: [Task], add: fn([u8]) fails io.Error) {
+  var runners = Discipline.all.map(discipline => Runner(program, discipline, order))
   var page = List<List<Text>>(), step = 0
   loop {
     step += 1
     var cells: List<Text> = ["{step}"], is_running = false
-    for edit machine in machines {
-      event = machine.step() catch overflow {
+    for edit runner in runners {
+      event = runner.step() catch overflow {
         // The steps that led up to it are worth seeing.
         add(page_text(page))
         fail overflow

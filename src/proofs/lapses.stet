@@ -143,6 +143,30 @@ proof fn promises_follow_the_queue(run: Run, step: Int) {
   if step > 0 {
     run.step_is_orderly(step)
     promises_follow_the_queue(run, step - 1)
+    was = run.woken(step - 1)
+    if run.event(step) is some(event) {
+      shift = Int(event.action is :woke(_, _) and was.size > 0)
+
+      // Each woken task was woken before, and keeps its promise, or else is this step's and last.
+      prove every at, turn in woken {
+        if at + shift < was.size {
+          turn == was[at + shift]
+            and turn.task != event.task
+            and event.action.promised_turn()?.task != turn.task
+        } else {
+          at == woken.size - 1 and event.action.promised_turn() == turn
+        }
+      }
+
+      prove every at, turn in woken {
+        open_promise(run, turn.task, step)?.signal
+          == if at + shift < was.size {
+            open_promise(run, turn.task, step - 1)?.signal
+          } else {
+            some(event)
+          }
+      }
+    }
   }
 }
 
