@@ -1,5 +1,6 @@
 // A slow, plain monitor. It has no compiler, masks or remembered answers, and shares only types
 // with the real one.
+import ./branch { Trouble }
 import ./invariants { Violation }
 import ./lapses { Lapse }
 import ./machine { Action, Event, Overflow }
@@ -20,8 +21,12 @@ pub data State {
 // A step, and the state after it. A task is `waiting` from when it sleeps until it next runs.
 pub data Frame { event: Event, state: State, waiting: List<Size> }
 
+// The first step of a turn, the task that had it, and all those that could have.
+pub data Fork { step: Int, task: Size, allowed: List<Size> }
+
 pub data History {
   frames: List<Frame> = [],
+  forks: List<Fork> = [],
   rechecks_made: Int = 0,
   rechecks_skipped: Int = 0,
   overflow: Overflow? = none,  // If there's one, it ended the run.
@@ -82,6 +87,40 @@ pub fn History.totals(self) -> Totals {
     rechecks_made: @rechecks_made,
     rechecks_skipped: @rechecks_skipped,
   }
+}
+
+// Lists each of a run's troubles with the step at which it shows.
+pub fn all_troubles(sketch: Sketch, run: History) -> List<(Trouble, Int)> {
+  var found = List<(Trouble, Int)>()
+  for violation in all_violations(sketch, run.frames) {
+    found.push((:broken_invariant, violation.event.step))
+  }
+
+  for frame in run.frames {
+    if frame.event.action is :woke(_, :ran_on) {
+      found.push((:broken_assumption, frame.event.step))
+    }
+  }
+
+  for lapse in lapses_after_waiting(sketch, run.frames) {
+    found.push((:broken_assumption, lapse.end.step))
+  }
+
+  end = run.end().state
+  if run.overflow is some(overflow) {
+    found.push((:overflow, overflow.step))
+  } else if end.naps.any(nap => holds(sketch.conditions[nap.condition], end.values)) {
+    found.push((:lost_wakeup, run.frames.size))
+  } else if end.naps.size > 0 {
+    found.push((:asleep_forever, run.frames.size))
+  }
+
+  found
+}
+
+// The tasks that had the turns, as far as the one that has this step.
+pub fn History.order_through(self, step: Int) -> List<Size> {
+  @forks.filter(fork => fork.step <= step).map(fork => fork.task)
 }
 
 // Finds each invariant that's false after a step whose task is then no longer inside.
@@ -243,6 +282,7 @@ fn Model.choose_next(edit self) -> Size? {
   while @order.size > 0 and not allowed.has(@order[0]) { @order.remove(0) }
   next = if @order.size > 0 { @order.remove(0) } else { try @state.entry.first() }
   @state.entry.retain(task => task != next)
+  @history.forks.push(Fork { step: @history.frames.size + 1, task: next, allowed })
   next
 }
 

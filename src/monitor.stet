@@ -173,6 +173,18 @@ pub fn place_for_turn(entry: Deque<Turn>, task: Task) -> Size? {
   none
 }
 
+// Lists the tasks that may have the next turn.
+pub fn candidates(entry: Deque<Turn>) -> List<Task> {
+  var tasks = List<Task>(), is_behind_woken = false
+  for turn in entry {
+    is_woken = turn.reason is :woken(_)
+    if not (is_woken and is_behind_woken) { tasks.push(turn.task) }
+    is_behind_woken = is_behind_woken or is_woken
+  }
+
+  tasks
+}
+
 fn take_turn(edit entry: Deque<Turn>, chosen: Task?) -> Turn? {
   spec was = (old entry).items()
   claim result?.task

@@ -8,6 +8,9 @@ import ./program { Program }
 
 pub spec data Run { program: Program, discipline: Discipline, order: List<Task> }
 
+// The same run, with one more name at the end of its order.
+pub spec fn Run.then(self, task: Task) -> Run { Run { ..self, order: @order + [task] } }
+
 // A step, and the machine just after it. There's no event at the start, or once the run has ended.
 pub spec data Stage { event: Event?, machine: Machine, names_used: Int }
 

@@ -1,0 +1,27 @@
+import ./model
+import ./program { compile }
+import ./sketch { Sketch }
+
+test "each turn has the plain model's choices and troubles" (
+  seed: u64,
+  has_several_waits: Bool,
+  discipline: Discipline,
+) {
+  plain = if has_several_waits { Sketch.with_several_waits(seed) } else { Sketch(seed) }
+  drawn = plain.with_invariants(seed)
+  history = model.history(drawn, discipline, drawn.made_up_order(seed))
+  troubles = model.all_troubles(drawn, history)
+  turns = history.forks.map(fork => fork.task)
+
+  program = compile(drawn.source())
+  var branch = Branch(program, discipline)
+  for at, fork in history.forks {
+    expect branch.choices() == fork.allowed.sorted()
+    outcome = branch.play(fork.task, proof_only(Run { program, discipline, order: turns[..at] }))
+
+    end = history.forks.get(at + 1)?.step
+    expect outcome.status == if end is none { :ended } else { :goes_on }
+    shown = troubles.filter(((_, step)) => fork.step <= step < (end else Int.max_value()))
+    expect Set.of(outcome.troubles) == Set.of(shown.map(((trouble, _)) => trouble))
+  }
+}
