@@ -1,4 +1,5 @@
 // whoruns [--trace] [--order NAMES] [FILE]
+// whoruns --search [FILE]
 //
 // Runs a monitor program under three wakeup disciplines, and reports how they differ.
 import cli
@@ -9,6 +10,7 @@ import ./machine { Overflow }
 import ./order { UnknownTask, parse_order }
 import ./program { Program, compile }
 import ./report { report }
+import ./search_report { write_search }
 import ./timeline { write_timeline }
 
 // Runs a monitor program under immediate handoff, signal-and-continue and automatic rechecking, and
@@ -17,7 +19,8 @@ data Options {
   file: cli.FileOrDash?,
   trace: Bool,   // first list every step, side by side
   order: Text?,  // give the turns to these tasks, as in ann,cook,bob
-}
+  search: Bool,  // instead, try every order and list those that lead to trouble
+} where not (search and (trace or order is not none)), "--search can't go with --order or --trace"
 
 Options is cli.Cli { file as "FILE", order as "--order NAMES" }
 
@@ -42,6 +45,7 @@ fn run(options: Options) {
   }
 
   io.with_stdout(add => {
+    if options.search { return write_search(program, add) }
     if options.trace { write_timeline(program, turns else [], add) }
     add(report(program, turns else []))
   }) catch e {

@@ -82,6 +82,35 @@ pub fn Sketch.with_several_waits(seed: u64) -> Sketch {
   }
 }
 
+// These have few enough orders to try one by one: three or four tasks, which enter once or twice.
+pub fn Sketch.small(seed: u64) -> Sketch {
+  var artist = Artist { rng: random.new(seed) }
+  plans: List<List<(Size, Int)>> = [
+    [(1, 1), (1, 1), (1, 1), (1, 1)],
+    [(2, 1), (1, 2)],
+    [(1, 2), (1, 1), (1, 2)],
+    [(1, 1), (3, 1)],
+  ]
+  plan = plans[artist.rng.below(plans.size)]
+  Sketch {
+    values: List.filled_by(counter_count, _ => if artist.rng.below(2) == 0 {
+      1
+    } else {
+      artist.initial_value()
+    }),
+    conditions: List.filled_by(condition_count, counter => artist.flag_test(counter)),
+    teams: plan.map(((size, rounds)) => artist.small_team(size, rounds)),
+    choices: artist.choices,
+  }.with_invariants(seed)
+}
+
+fn Artist.small_team(edit self, size: Size, rounds: Int) -> Team {
+  line = @next_line()
+  block = if @rng.below(2) == 0 { @waiting_block(@waiting_plan()) } else { @block(0) }
+  visit = Statement { line, deed: :visit(block, @next_line()) }
+  Team { tasks: @new_tasks(size), body: [Statement { line, deed: :rounds(rounds, [visit]) }] }
+}
+
 // Adds up to three invariants, which are true at the start.
 pub fn Sketch.with_invariants(self, seed: u64) -> Sketch {
   var artist = Artist { rng: random.new(~seed) }
@@ -108,16 +137,24 @@ fn Artist.flag_test(edit self, counter: Size) -> Formula {
   if @rng.below(5) == 0 { :one_of([is_set, @formula(2)]) } else { is_set }
 }
 
-// Its tasks wait for some flags and lower them. Then they raise one, so that others can go on.
 fn Artist.waiting_team(edit self) -> Team {
+  plan = @waiting_plan()
+  line = @next_line()
+  visit = Statement { line, deed: :visit(@waiting_block(plan), @next_line()) }
+  Team { tasks: @tasks(), body: [Statement { line, deed: :rounds(@rng.between(1, 3), [visit]) }] }
+}
+
+// A task waits for some flags and lowers them. Then it raises one, so that others can go on.
+fn Artist.waiting_plan(edit self) -> List<Deed> {
   flag_count = @rng.below(4)
   flags = List.filled_by(flag_count, _ => Size(@rng.below(condition_count)))
   raised = @rng.below(condition_count)
-  plan = flags.map(flag => Deed.wait(flag, @rng.below(6) > 0))
+  flags.map(flag => Deed.wait(flag, @rng.below(6) > 0))
     + flags.map(flag => set_flag(flag, 0))
     + [set_flag(raised, 1), Deed.broadcast(raised)]
+}
 
-  line = @next_line()
+fn Artist.waiting_block(edit self, plan: [Deed]) -> List<Statement> {
   var block = List<Statement>()
   for deed in plan {
     if @rng.below(6) == 0 {
@@ -130,8 +167,7 @@ fn Artist.waiting_team(edit self) -> Team {
     block.push(Statement { line: @next_line(), deed })
   }
 
-  visit = Statement { line, deed: :visit(block, @next_line()) }
-  Team { tasks: @tasks(), body: [Statement { line, deed: :rounds(@rng.between(1, 3), [visit]) }] }
+  block
 }
 
 fn set_flag(flag: Size, value: Int) -> Deed {
@@ -174,8 +210,9 @@ fn Artist.operand(edit self) -> Operand {
   if @rng.below(4) == 0 { :counter(@favorite(counter_count)) } else { :number(@rng.below(3)) }
 }
 
-fn Artist.tasks(edit self) -> List<Size> {
-  size = max(1, @rng.below(4))
+fn Artist.tasks(edit self) -> List<Size> { @new_tasks(max(1, @rng.below(4))) }
+
+fn Artist.new_tasks(edit self, size: Size) -> List<Size> {
   tasks = List.filled_by(size, at => Size(@task_count + at))
   @task_count += size
   tasks

@@ -1,0 +1,72 @@
+import ./model
+import ./program { compile }
+import ./sketch { Sketch }
+
+// Runs the plain model from start to end in every order, and lists every trouble of every run.
+fn every_finding(drawn: Sketch, discipline: Discipline) -> List<Finding> {
+  var found = List<Finding>(), beginnings: List<List<Task>> = [[]]
+  while beginnings.pop() is some(beginning) {
+    history = model.history(drawn, discipline, beginning)
+    for (trouble, step) in model.all_troubles(drawn, history) {
+      found.push(Finding { trouble, order: history.order_through(step) })
+    }
+
+    for fork in history.forks[beginning.size..] {
+      for other in fork.allowed {
+        if other != fork.task {
+          beginnings.push(history.order_through(fork.step - 1) + [other])
+        }
+      }
+    }
+  }
+
+  found
+}
+
+fn best_findings(drawn: Sketch, discipline: Discipline) -> List<Finding> {
+  all = every_finding(drawn, discipline).sorted_by(found => (found.order.size, found.order[..]))
+  Trouble.all.filter_map(trouble => all.first_where(found => found.trouble == trouble))
+}
+
+test "the search finds what trying each order on the plain model does" (
+  seed: u64,
+  discipline: Discipline,
+) {
+  drawn = Sketch.small(seed)
+  expect search(compile(drawn.source()), discipline) == best_findings(drawn, discipline)
+}
+
+test "the small programs have each trouble, and some have none" {
+  results = List.filled_by(200, seed => {
+    search(compile(Sketch.small(u64(seed)).source()), :signal_and_continue)
+  })
+
+  for trouble in Trouble.all {
+    expect results.count(findings => findings.any(found => found.trouble == trouble)) >= 3
+  }
+
+  expect results.count(findings => findings.is_empty()) >= 3
+}
+
+fn troubles(text: Str, discipline: Discipline) -> List<Trouble> {
+  search(compile(text), discipline).map(found => found.trouble)
+}
+
+test "an assignment that overflows, and the ending that it makes, count as no other trouble" {
+  text = `
+    counter items = 1 counter go = 0 condition filled: items > 0 condition open: go > 0
+    task ann { enter { wait until filled; wait until open; items -= AMOUNT } }
+    task bob { enter { items = -2; go = 1; signal open; wait until filled } }
+    `
+
+  program = compile(text.replace("AMOUNT", "9223372036854775807"))
+  discipline = each(Discipline.all)
+  expect troubles(text.replace("AMOUNT", "1"), discipline) == [:broken_assumption, :asleep_forever]
+  expect search(program, discipline) == [
+    Finding { trouble: :asleep_forever, order: [1, 0] },
+    Finding {
+      trouble: :overflow,
+      order: if discipline is :signal_and_continue { [0, 1, 0] } else { [0, 1] },
+    },
+  ]
+}
