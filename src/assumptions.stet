@@ -170,6 +170,19 @@ pub fn Assumptions.observe(edit self, event: Event, run: ProofOnly<Run>) -> Brea
   breach
 }
 
+// Lists the conditions that the task assumes, in the order that they're declared.
+pub fn Assumptions.held_by(self, task: Task) -> List<Condition> {
+  var held = List<Condition>()
+  for _, condition in @ledger.latest[task] {
+    holders = @ledger.holders[condition]
+    if holders.unbroken.has(task) or holders.broken.has(task) { held.push(condition) }
+  }
+
+  held.sort()
+  held.dedup()
+  held
+}
+
 // Returns the task's assumption about this counter, if that's false now.
 fn Assumptions.breach(self, task: Task, counter: Counter) -> Breach? {
   condition = try @ledger.latest[task].get(counter)

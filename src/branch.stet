@@ -3,6 +3,7 @@ import ./assumptions { Assumptions }
 import ./invariants { violation_at }
 import ./machine { Event, Machine }
 import ./monitor { Discipline, Monitor, Task, candidates }
+import ./position { position_of }
 import ./program { Program }
 import ./run { Run }
 
@@ -26,6 +27,8 @@ pub fn Branch.new(program: Program, discipline: Discipline) -> Branch {
 
 // The tasks that may have the next turn, in the order that they're declared.
 pub fn Branch.choices(self) -> List<Task> { candidates(@machine.monitor.entry).sorted() }
+
+pub fn Branch.position(self) -> List<u8> { position_of(@machine, @assumptions) }
 
 // Gives the task its turn, and runs until the next would begin. `run` has the turns so far.
 pub fn Branch.play(edit self, task: Task, run: ProofOnly<Run>) -> Outcome {

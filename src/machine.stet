@@ -254,6 +254,11 @@ pub fn Machine.step(edit self, chosen: Task? = none) -> Event? {
   @record(turn.task, line, action)
 }
 
+// The task's address, and the rounds that are left of each `repeat` that it's in.
+pub fn Machine.progress(self, task: Task) -> (Address, [Int]) {
+  (@contexts[task].at, @contexts[task].rounds_left)
+}
+
 fn Machine.record(edit self, task: Task, line: Int, action: Action) -> Event {
   @steps += 1
   @contexts[task].last_line = line

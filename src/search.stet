@@ -12,7 +12,7 @@ pub data Finding { trouble: Trouble, order: List<Task> }
 data Lead { branch: Branch, link: Size? }
 
 pub fn search(program: Program, discipline: Discipline) -> List<Finding> {
-  var findings = List<Finding>(), trail = Trail()
+  var findings = List<Finding>(), trail = Trail(), seen = Set<List<u8>>()
   var leads = Deque.of([Lead { branch: Branch(program, discipline), link: none }])
   while leads.pop_front() is some(lead) {
     spec run = Run { program, discipline, order: trail.order_at(lead.link) }
@@ -25,7 +25,9 @@ pub fn search(program: Program, discipline: Discipline) -> List<Finding> {
         findings.push(Finding { trouble, order: trail.order(link) })
       }
 
-      if outcome.status is :goes_on { leads.push_back(Lead { branch, link: trail.add(link) }) }
+      if outcome.status is :goes_on and seen.add(branch.position()) {
+        leads.push_back(Lead { branch, link: trail.add(link) })
+      }
     }
   }
 
