@@ -62,10 +62,11 @@ pub data Breach { condition: Condition, wait: Event, cause: Event }
 
 pub type Assumptions {
   program: read Program,
-  condition_reads: List<List<Counter>>,
-  choice_reads: List<List<Counter>>,
-  readers: List<List<Condition>>,  // For each counter, these are the conditions that read it.
-  values: List<Int>,               // These are the counters just before the next step.
+  condition_reads: Frozen<List<List<Counter>>>,
+  choice_reads: Frozen<List<List<Counter>>>,
+  // For each counter, these are the conditions that read it.
+  readers: Frozen<List<List<Condition>>>,
+  values: List<Int>,  // These are the counters just before the next step.
   ledger: Ledger,
 }
   claim lists_reads(@condition_reads, @program.tests)
@@ -127,9 +128,9 @@ pub fn Assumptions.new(program: Program) -> Assumptions {
 
   Assumptions {
     program,
-    condition_reads,
-    choice_reads: counters_read(program.choice_tests),
-    readers,
+    condition_reads: Frozen.of(condition_reads),
+    choice_reads: Frozen.of(counters_read(program.choice_tests)),
+    readers: Frozen.of(readers),
     values: program.initial_values,
     ledger: Ledger {
       latest: List.filled(program.task_names.size, Map()),

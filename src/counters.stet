@@ -8,8 +8,8 @@ pub type Condition = Size
 
 pub type Counters {
   pub readonly values: List<Int>,
-  pub readonly tests: List<Test>,
-  masks: List<BitSet>,
+  pub readonly tests: Frozen<List<Test>>,  // The search's many copies share these and the masks.
+  masks: Frozen<List<BitSet>>,
   pub readonly answers: List<Bool?>,
   changed: BitSet,  // These are the counters that were changed since the last `refresh`.
   pub readonly rechecks_made: Int = 0,
@@ -37,8 +37,8 @@ pub fn Counters.new(values: [Int], tests: [Test]) -> Counters {
 
   Counters {
     values,
-    tests,
-    masks: tests.map(formula => formula.mask()),
+    tests: Frozen.of(copy tests),
+    masks: Frozen.of(tests.map(formula => formula.mask())),
     answers: List.filled(tests.size, none),
     changed: BitSet(),
   }
