@@ -16,8 +16,8 @@ pub table Trouble   | title: Str {
   overflow          | "overflow"
 }
 
-pub type Status = goes_on | ended
-pub data Outcome { status: Status, troubles: List<Trouble> }
+pub type Status = goes_on | ended | cut_short
+pub data Outcome { status: Status, steps: Int, troubles: List<Trouble> }
 
 pub type Branch { program: read Program, machine: Machine, assumptions: Assumptions }
 
@@ -31,25 +31,26 @@ pub fn Branch.choices(self) -> List<Task> { candidates(@machine.monitor.entry).s
 pub fn Branch.position(self) -> List<u8> { position_of(@machine, @assumptions) }
 
 // Gives the task its turn, and runs until the next would begin. `run` has the turns so far.
-pub fn Branch.play(edit self, task: Task, run: ProofOnly<Run>) -> Outcome {
-  var troubles = List<Trouble>(), chosen: Task? = task
-  loop {
-    next = @machine.step(chosen.take()) catch _ {
+pub fn Branch.play(edit self, task: Task, max_steps: Int, run: ProofOnly<Run>) -> Outcome {
+  var troubles = List<Trouble>(), steps = 0
+  while steps == 0 or not @machine.monitor.is_between_turns() {
+    if steps == max_steps { return Outcome { status: :cut_short, steps, troubles } }
+    chosen = if steps == 0 { some(task) } else { none }
+    steps += 1
+    next = @machine.step(chosen) catch _ {
       troubles.push(:overflow)
-      return Outcome { status: :ended, troubles }
+      return Outcome { status: :ended, steps, troubles }
     }
 
     event = next else panic("a task can run until the turn is over")
     if @observe(event, proof_only(run.then(task))) is some(trouble) {
       troubles.push_unique(trouble)
     }
-
-    if @machine.monitor.is_between_turns() { break }
   }
 
-  if not @machine.monitor.entry.is_empty() { return Outcome { status: :goes_on, troubles } }
+  if not @machine.monitor.entry.is_empty() { return Outcome { status: :goes_on, steps, troubles } }
   if trouble_at_end(@machine.monitor) is some(trouble) { troubles.push(trouble) }
-  Outcome { status: :ended, troubles }
+  Outcome { status: :ended, steps, troubles }
 }
 
 // A step has at most one trouble, since a task that runs on doesn't give up the monitor.

@@ -17,7 +17,11 @@ test "each turn has the plain model's choices and troubles" (
   var branch = Branch(program, discipline)
   for at, fork in history.forks {
     expect branch.choices() == fork.allowed.sorted()
-    outcome = branch.play(fork.task, proof_only(Run { program, discipline, order: turns[..at] }))
+    outcome = branch.play(
+      fork.task,
+      Int.max_value(),
+      proof_only(Run { program, discipline, order: turns[..at] }),
+    )
 
     end = history.forks.get(at + 1)?.step
     expect outcome.status == if end is none { :ended } else { :goes_on }

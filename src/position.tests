@@ -9,7 +9,11 @@ fn position_after(program: Program, discipline: Discipline, names: Str) -> List<
   var branch = Branch(program, discipline)
   for at, task in turns {
     expect branch.choices().has(task)
-    _ = branch.play(task, proof_only(Run { program, discipline, order: turns[..at] }))
+    _ = branch.play(
+      task,
+      Int.max_value(),
+      proof_only(Run { program, discipline, order: turns[..at] }),
+    )
   }
 
   branch.position()

@@ -1,6 +1,7 @@
 // Tries every order of turns under one discipline. Shorter orders are tried first, and in a tie the
 // one whose tasks were declared first, so the first order that shows a trouble is the one to print.
 import ./branch { Branch, Trouble }
+import ./budget { Budget, Limits }
 import ./monitor { Discipline, Task }
 import ./program { Program }
 import ./run { Run }
@@ -8,29 +9,49 @@ import ./trail { Link, Trail }
 
 pub data Finding { trouble: Trouble, order: List<Task> }
 
-// A run that has more turns to go, and the last link of its order so far.
-data Lead { branch: Branch, link: Size? }
+// If it gave up, every order of up to `gave_up_after` turns was tried.
+pub data Survey { findings: List<Finding>, gave_up_after: Int? = none }
 
-pub fn search(program: Program, discipline: Discipline) -> List<Finding> {
+// A run that has more turns to go, how many it has had, and the last link of its order.
+data Lead { branch: Branch, turns: Int = 0, link: Size? = none }
+
+pub fn search(program: Program, discipline: Discipline, limits: Limits = Limits {}) -> Survey {
   var findings = List<Finding>(), trail = Trail(), seen = Set<List<u8>>()
-  var leads = Deque.of([Lead { branch: Branch(program, discipline), link: none }])
+  var leads = Deque.of([Lead { branch: Branch(program, discipline) }])
+  var budget = Budget(program, limits)
+  budget.hold_branch()
   while leads.pop_front() is some(lead) {
     spec run = Run { program, discipline, order: trail.order_at(lead.link) }
     for task in lead.branch.choices() {
       var branch = copy lead.branch
-      outcome = branch.play(task, proof_only(run))
+      outcome = branch.play(task, budget.steps_allowed(), proof_only(run))
+      budget.pay_for_turn(outcome.steps)
       link = Link { earlier: lead.link, task }
-      for trouble in outcome.troubles {
-        if findings.any(finding => finding.trouble == trouble) { continue }
-        findings.push(Finding { trouble, order: trail.order(link) })
+      add_new(edit findings, outcome.troubles, trail, link)
+      match outcome.status {
+        :cut_short => return Survey { findings, gave_up_after: lead.turns }
+        :ended => continue
+        :goes_on => {}
       }
 
-      if outcome.status is :goes_on and seen.add(branch.position()) {
-        leads.push_back(Lead { branch, link: trail.add(link) })
-      }
+      position = branch.position()
+      if not seen.add(position) { continue }
+      budget.hold_position(position.size)
+      budget.hold_branch()
+      leads.push_back(Lead { branch, turns: lead.turns + 1, link: trail.add(link) })
     }
+
+    budget.free_branch()
   }
 
-  findings.sort_by(finding => Int(finding.trouble))
-  findings
+  Survey { findings }
+}
+
+// Adds those troubles that haven't been found yet, with the order that ends in this link.
+fn add_new(edit findings: List<Finding>, troubles: [Trouble], trail: Trail, link: Link) {
+  for trouble in troubles {
+    if findings.any(finding => finding.trouble == trouble) { continue }
+    place = findings.count(finding => Int(finding.trouble) < Int(trouble))
+    findings.insert(place, Finding { trouble, order: trail.order(link) })
+  }
 }

@@ -33,12 +33,13 @@ test "the search finds what trying each order on the plain model does" (
   discipline: Discipline,
 ) {
   drawn = Sketch.small(seed)
-  expect search(compile(drawn.source()), discipline) == best_findings(drawn, discipline)
+  expect search(compile(drawn.source()), discipline)
+    == Survey { findings: best_findings(drawn, discipline) }
 }
 
 test "the small programs have each trouble, and some have none" {
   results = List.filled_by(200, seed => {
-    search(compile(Sketch.small(u64(seed)).source()), :signal_and_continue)
+    search(compile(Sketch.small(u64(seed)).source()), :signal_and_continue).findings
   })
 
   for trouble in Trouble.all {
@@ -49,7 +50,7 @@ test "the small programs have each trouble, and some have none" {
 }
 
 fn troubles(text: Str, discipline: Discipline) -> List<Trouble> {
-  search(compile(text), discipline).map(found => found.trouble)
+  search(compile(text), discipline).findings.map(found => found.trouble)
 }
 
 test "an assignment that overflows, and the ending that it makes, count as no other trouble" {
@@ -62,11 +63,42 @@ test "an assignment that overflows, and the ending that it makes, count as no ot
   program = compile(text.replace("AMOUNT", "9223372036854775807"))
   discipline = each(Discipline.all)
   expect troubles(text.replace("AMOUNT", "1"), discipline) == [:broken_assumption, :asleep_forever]
-  expect search(program, discipline) == [
+  expect search(program, discipline).findings == [
     Finding { trouble: :asleep_forever, order: [1, 0] },
     Finding {
       trouble: :overflow,
       order: if discipline is :signal_and_continue { [0, 1, 0] } else { [0, 1] },
     },
   ]
+}
+
+test "a search that gives up has missed nothing in the turns that it says it tried" {
+  drawn = Sketch.small(u64(each(0..40)))
+  discipline = each(Discipline.all)
+  (program, best) = (compile(drawn.source()), best_findings(drawn, discipline))
+  expect search(program, discipline, Limits { work: 0 })
+    == Survey { findings: [], gave_up_after: 0 }
+
+  for amount in 1000..200_000 by 7000 {
+    for limits in [Limits { work: amount }, Limits { bytes: amount }] {
+      Survey { findings, gave_up_after } = search(program, discipline, limits)
+      turns = gave_up_after else Int.max_value()
+      expect findings == best.filter(found => found.order.size <= turns or findings.has(found))
+    }
+  }
+}
+
+test "a search gives up in a turn that's too long, and keeps what it had found" {
+  text = `
+    counter n = 0 condition set: n > 0 invariant small: n < 1
+    task ann { enter { n = 1 } enter {} enter { repeat 9223372036854775807 { signal set } } }
+    `
+
+  expect search(compile(text), each(Discipline.all), Limits { work: 1_000_000 })
+    == Survey { findings: [Finding { trouble: :broken_invariant, order: [0] }], gave_up_after: 2 }
+}
+
+test "a search gives up when its positions take too much memory" {
+  program = compile(`task ann { repeat 9223372036854775807 { enter {} } }`)
+  expect search(program, :handoff, Limits { bytes: 100_000 }).gave_up_after is some(400..=500)
 }

@@ -2,13 +2,13 @@
 import io
 import ./monitor { Discipline }
 import ./program { Program }
-import ./search { search }
+import ./search { Survey, search }
 
 pub fn write_search(program: Program, add: fn([u8]) fails io.Error) {
   add("SEARCH OF EVERY ORDER\n")
   for discipline in Discipline.all {
     title = discipline.title
-    findings = search(program, discipline)
+    Survey { findings, gave_up_after } = search(program, discipline)
     for finding in findings {
       // An order can have millions of names, so it isn't joined into one text.
       add("  {title}: {finding.trouble.title}, with --order ")
@@ -20,6 +20,10 @@ pub fn write_search(program: Program, add: fn([u8]) fails io.Error) {
       add("\n")
     }
 
-    if findings.is_empty() { add("  {title}: none\n") }
+    if gave_up_after is some(turns) {
+      add("  {title}: gave up after {turns} turns\n")
+    } else if findings.is_empty() {
+      add("  {title}: none\n")
+    }
   }
 }

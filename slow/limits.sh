@@ -1,0 +1,101 @@
+#!/bin/sh
+# Gives --search programs of many shapes that are all too large. Each has to give up within a minute
+# and a gigabyte. This takes a few minutes, and needs GNU time.
+#
+#     stet build -o tmp/whoruns && PROGRAM=tmp/whoruns slow/limits.sh
+set -eu
+folder=$(mktemp -d)
+trap 'rm -r "$folder"' EXIT
+status=0
+
+# Takes a name, and awk statements that print a program. In `times`, @ stands for 1, 2, 3 and so on.
+expect_to_give_up() {
+  awk 'function times(n, text,    i, line) {
+    for (i = 1; i <= n; i++) { line = text; gsub(/@/, i, line); print line }
+  }
+  BEGIN { '"$2"' }' > "$folder/in"
+  /usr/bin/time -o "$folder/cost" -f '%e %M' "$PROGRAM" --search < "$folder/in" > "$folder/out"
+  read -r seconds kilobytes < "$folder/cost"
+  echo "$1: $seconds s, $((kilobytes / 1024)) MiB,$(tail -1 "$folder/out" | cut -d: -f2)"
+  given_up=$(grep -c 'gave up after' "$folder/out" || true)
+  if [ "$given_up" != 3 ] || [ "${seconds%.*}" -ge 60 ] || [ "$kilobytes" -ge 1000000 ]; then
+    echo "  FAILED"
+    status=1
+  fi
+}
+
+forever='repeat 9000000000000000000'
+
+expect_to_give_up 'one long turn' '
+  print "counter n = 0  task t { enter { '"$forever"' { n += 1 } } }"'
+
+expect_to_give_up 'a long turn of waits' '
+  print "counter n = 0  condition c: n >= 0"
+  print "task t { enter { '"$forever"' { wait until c } } }"'
+
+expect_to_give_up 'one long order' '
+  print "counter n = 0  task t { '"$forever"' { enter { n += 1 } } }"'
+
+expect_to_give_up 'orders that never meet' '
+  print "counter n = 0"
+  times(4, "task t@ { repeat 9 { enter { n = n + n + n + n + @ } } }")'
+
+expect_to_give_up 'orders that often meet' '
+  times(12, "task t@ { repeat 9 { enter {} } }")'
+
+expect_to_give_up 'sleepers in every order' '
+  print "counter n = 0  counter go = 0  condition c: n == 0  condition open: go > 0"
+  times(14, "task t@ { enter { n = 1; n = 0; wait until c; wait until open } }")'
+
+expect_to_give_up 'a crowd' '
+  print "task t"; times(100000, ", t@"); print "{ repeat 9 { enter {} } }"'
+
+expect_to_give_up 'many twins' '
+  print "task t"; times(300, ", t@"); print "{ repeat 99 { enter {} } }"'
+
+expect_to_give_up 'many counters' '
+  times(20000, "counter m@ = 9000000000000000000"); print "counter n = 0"
+  times(4, "task t@ { repeat 9 { enter { n = n + n + n + n + @ } } }")'
+
+expect_to_give_up 'many broken assumptions' '
+  times(300, "counter n@ = 0  condition c@: n@ == 0"); print "condition shut: 0 > 1"
+  print "counter n = 0  task ann { enter {"; times(300, "wait until c@")
+  print "wait until shut } }  task bob { repeat 9 { enter { n += n"; times(300, "n@ = 1; n@ = 0")
+  times(300, "wait until c@"); print "} } }"
+  times(2, "task t@ { repeat 9 { enter { n = n + n + n + n + @ } } }")'
+
+expect_to_give_up 'many waits in every turn' '
+  times(300, "counter n@ = 0  condition c@: n@ == 0"); print "counter n = 0"
+  for (t = 0; t < 3; t++) {
+    print "task t" t " { repeat 9 { enter { n = n + n + n + " t
+    times(300, "wait until c@"); print "} } }"
+  }'
+
+expect_to_give_up 'a wide condition' '
+  times(50000, "counter n@ = 0"); print "condition c: 0 == 0"; times(50000, "+ n@")
+  print "task t { enter { '"$forever"' { wait until c } } }"'
+
+expect_to_give_up 'a long condition that is tested at each assignment' '
+  print "counter n = 0  condition shut: 0 > 1  condition c: n > -1"; times(30000, "and n > -@")
+  print "task ann { enter { n = 1; wait until c; wait until shut } }"
+  print "task t { enter { if n > 0 { '"$forever"' { n += 1 } } } }"'
+
+expect_to_give_up 'two tasks that wake each other' '
+  print "counter n = 0  condition even: n == 0  condition odd: n == 1"
+  print "task a { enter { '"$forever"' { wait until even; n = 1; signal odd } } }"
+  print "task b { enter { '"$forever"' { wait until odd; n = 0; signal even } } }"'
+
+expect_to_give_up 'trouble at the end of a long order' '
+  print "counter n = 0  invariant small: n < 3500000"
+  printf "task t"; for (i = 0; i < 60; i++) printf "o"
+  print " { '"$forever"' { enter { n += 1 } } }"'
+
+expect_to_give_up 'many invariants' '
+  print "counter n = 0"; times(50000, "invariant i@: n > -@")
+  print "task t { '"$forever"' { enter {} } }"'
+
+expect_to_give_up 'deep loops' '
+  print "counter n = 0  task t { enter { '"$forever"' {"
+  times(990, "repeat 1 {"); print "n += 1"; times(993, "}")'
+
+exit $status
