@@ -66,7 +66,12 @@ pub fn first_difference(program: Program, order: [Task] = []) -> Difference? {
         )
       }
 
+      spec run = Run { program, order, discipline: Discipline.all[at] }
+      prove run.is_at(step - 1, runner) and run.reaches(step - 1)
       events[at] = runner.step()
+      prove run.is_at(step, runner) and run.event(step) == events[at] by {
+        unfold run.stage(step) 1
+      }
     }
 
     if events.any(event => event != events[0]) { break }

@@ -79,7 +79,7 @@ pub type Machine {
 pub fn Machine.new(program: Program, discipline: Discipline) -> Machine {
   claim result.monitor.discipline == discipline, result.monitor.counters.tests == program.tests
   claim result.monitor.counters.values == program.initial_values
-  claim result.steps == 0, result.monitor.woken().size == 0
+  claim result.steps == 0, result.monitor.woken().size == 0, result.monitor.goes_to_entry()
 
   var contexts = program.starts.map(start => Context { at: start })
   for edit context in contexts { context.go_to(program, context.at) }

@@ -175,8 +175,17 @@ pub fn place_for_turn(entry: Deque<Turn>, task: Task) -> Size? {
 
 // Lists the tasks that may have the next turn.
 pub fn candidates(entry: Deque<Turn>) -> List<Task> {
+  claim every task: Task { result.has(task) == may_have_turn(entry.items(), task) }
+
   var tasks = List<Task>(), is_behind_woken = false
-  for turn in entry {
+  for place, turn in entry {
+    invariant is_behind_woken == (woken_in(entry.items()[..place]).size > 0)
+    invariant every task: Task {
+      tasks.has(task) == any ahead in 0..place {
+        entry.items()[ahead].task == task and not is_held_back(entry.items(), ahead)
+      }
+    }
+
     is_woken = turn.reason is :woken(_)
     if not (is_woken and is_behind_woken) { tasks.push(turn.task) }
     is_behind_woken = is_behind_woken or is_woken

@@ -2,7 +2,7 @@
 // stores a run: step n is whatever the real machine does on the nth call of `step`.
 import ./expression { is_true }
 import ./machine { Event, Machine, wakes_in_order }
-import ./monitor { Discipline, Task, Turn }
+import ./monitor { Discipline, Task, Turn, may_have_turn }
 import ./order { Runner, next_name }
 import ./program { Program }
 
@@ -86,6 +86,22 @@ pub spec fn Run.has_ended_by(self, step: Int) -> Bool {
   @stage(step) is some(stage) and stage.machine.monitor.is_idle()
 }
 
+// Each turn that begins in the first `end` steps goes to the order's next name, so none is dropped.
+pub spec fn Run.names_every_turn(self, end: Int) -> Bool {
+  every step in 0..end {
+    if @stage(step) is some(stage) and stage.machine.monitor.goes_to_entry() {
+      @order.get(stage.names_used) is some(task)
+        and may_have_turn(stage.machine.monitor.entry.items(), task)
+    }
+  }
+}
+
+// The two runs can't be told apart as far as this step.
+pub spec fn Run.agrees_with(self, other: Run, end: Int) -> Bool {
+  identical(@program, other.program)
+    and every step in 0..=end { identical(@stage(step), other.stage(step)) }
+}
+
 fn first_machine(program: Program, discipline: Discipline) -> Machine? {
   Machine(program, discipline)
 }
@@ -147,4 +163,17 @@ proof fn Run.keeps_its_tests(self, step: Int) {
   claim if @stage(step) is some(stage) { stage.machine.monitor.counters.tests == @program.tests }
 
   if step > 0 { @keeps_its_tests(step - 1) }
+}
+
+// Adding a name to the order doesn't change the turns that it named already.
+pub proof fn Run.keeps_its_past(self, task: Task, end: Int) {
+  require end >= 0, @names_every_turn(end)
+  decreases end
+  claim @agrees_with(@then(task), end), @then(task).names_every_turn(end)
+
+  if end > 0 { @keeps_its_past(task, end - 1) }
+  prove identical(@stage(end), @then(task).stage(end)) by {
+    unfold @stage(end) 1
+    unfold @then(task).stage(end) 1
+  }
 }

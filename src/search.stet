@@ -1,6 +1,6 @@
 // Tries every order of turns under one discipline. Shorter orders are tried first, and in a tie the
 // one whose tasks were declared first, so the first order that shows a trouble is the one to print.
-import ./branch { Branch, Trouble }
+import ./branch { Branch, Trouble, leads_to }
 import ./budget { Budget, Limits }
 import ./monitor { Discipline, Task }
 import ./program { Program }
@@ -15,14 +15,42 @@ pub data Survey { findings: List<Finding>, gave_up_after: Int? = none }
 // A run that has more turns to go, how many it has had, and the last link of its order.
 data Lead { branch: Branch, turns: Int = 0, link: Size? = none }
 
+spec fn are_real(findings: [Finding], program: Program, discipline: Discipline) -> Bool {
+  every finding in findings {
+    leads_to(Run { program, discipline, order: finding.order }, finding.trouble)
+  }
+}
+
+spec fn are_on_trail(
+  leads: [Lead],
+  trail: Trail,
+  program: Program,
+  discipline: Discipline,
+) -> Bool {
+  every lead in leads {
+    trail.has(lead.link)
+      and lead.branch.has_played(Run { program, discipline, order: trail.order_at(lead.link) })
+  }
+}
+
 pub fn search(program: Program, discipline: Discipline, limits: Limits = Limits {}) -> Survey {
+  // Each order that it finds, given to `--order`, leads to that trouble.
+  claim are_real(result.findings, program, discipline)
+
   var findings = List<Finding>(), trail = Trail(), seen = Set<List<u8>>()
   var leads = Deque.of([Lead { branch: Branch(program, discipline) }])
   var budget = Budget(program, limits)
   budget.hold_branch()
   while leads.pop_front() is some(lead) {
+    invariant are_real(findings, program, discipline)
+    invariant are_on_trail(leads.items(), trail, program, discipline)
+
     spec run = Run { program, discipline, order: trail.order_at(lead.link) }
     for task in lead.branch.choices() {
+      invariant are_real(findings, program, discipline)
+      invariant are_on_trail(leads.items(), trail, program, discipline)
+      invariant trail.has(lead.link), trail.order_at(lead.link) == run.order
+
       var branch = copy lead.branch
       outcome = branch.play(task, budget.steps_allowed(), proof_only(run))
       budget.pay_for_turn(outcome.steps)
@@ -49,6 +77,12 @@ pub fn search(program: Program, discipline: Discipline, limits: Limits = Limits 
 
 // Adds those troubles that haven't been found yet, with the order that ends in this link.
 fn add_new(edit findings: List<Finding>, troubles: [Trouble], trail: Trail, link: Link) {
+  claim every finding in findings {
+    (old findings).has(finding)
+      or (troubles.has(finding.trouble)
+        and finding.order == trail.order_at(link.earlier) + [link.task])
+  }
+
   for trouble in troubles {
     if findings.any(finding => finding.trouble == trouble) { continue }
     place = findings.count(finding => Int(finding.trouble) < Int(trouble))

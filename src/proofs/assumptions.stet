@@ -177,3 +177,26 @@ pub proof fn breach_is_found(run: Run, condition: Condition, start: Int, end: In
     open_assumption_is_real(run, wait.task, counter, end - 1)
   }
 }
+
+proof fn same_past_same_assumption(run: Run, other: Run, task: Int, counter: Counter, step: Int) {
+  require run.agrees_with(other, step)
+  decreases step
+  claim open_assumption(run, task, counter, step) == open_assumption(other, task, counter, step)
+
+  if step > 0 {
+    same_past_same_assumption(run, other, task, counter, step - 1)
+  }
+}
+
+pub proof fn Assumptions.has_seen_both(self, run: Run, other: Run, step: Int) {
+  require step >= 0, @has_seen(run, step), run.agrees_with(other, step)
+  claim @has_seen(other, step)
+
+  prove every task in 0..@ledger.latest.size {
+    every counter: Counter {
+      @ledger.about(task, counter) == open_assumption(other, task, counter, step)
+    }
+  } by {
+    same_past_same_assumption(run, other, task, counter, step)
+  }
+}
