@@ -234,6 +234,16 @@ test "each failure has its message and exit code" with scenarios {
         stderr: "whoruns: line 1: `n` overflows 64 bits at step 2 under handoff\n",
       }
 
+    expect run_command(
+      "",
+      input: "counter items = -1\ninvariant stock: items >= 0\n"
+        + `task cook { enter { items += 1 } }`,
+    )
+      == CommandResult {
+        exit_code: 1,
+        stderr: "whoruns: line 2, column 11: `stock` is false at the start\n",
+      }
+
     expect run_command("x")
       == CommandResult { exit_code: 2, stderr: "whoruns: \"x\": no such file or folder\n" }
     expect run_command("--help").stdout.contains("usage")

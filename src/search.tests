@@ -1,6 +1,7 @@
 import ./model
 import ./program { compile }
 import ./sketch { Sketch }
+import ./summary { summarize }
 
 // Runs the plain model from start to end in every order, and lists every trouble of every run.
 fn every_finding(drawn: Sketch, discipline: Discipline) -> List<Finding> {
@@ -101,4 +102,26 @@ test "a search gives up in a turn that's too long, and keeps what it had found" 
 test "a search gives up when its positions take too much memory" {
   program = compile(`task ann { repeat 9223372036854775807 { enter {} } }`)
   expect search(program, :handoff, Limits { bytes: 100_000 }).gave_up_after is some(400..=500)
+}
+
+// This looks at what the report would say, and needs no model, so the programs can be larger.
+test "each order that's found shows its trouble when it's replayed" (
+  seed: u64,
+  has_several_waits: Bool,
+  discipline: Discipline,
+) {
+  plain = if has_several_waits { Sketch.with_several_waits(seed) } else { Sketch(seed) }
+  program = compile(plain.with_invariants(seed).source())
+  for found in search(program, discipline, Limits { work: 10_000_000 }).findings {
+    // A later overflow still costs the report.
+    summary = summarize(program, discipline, found.order) catch _ { continue }
+    is_lost = summary.stranded.any(group => group.is_true)
+    expect match found.trouble {
+      :broken_invariant => summary.first_violation is not none
+      :broken_assumption => summary.first_ran_on is not none
+      :lost_wakeup => is_lost
+      :asleep_forever => not summary.stranded.is_empty() and not is_lost
+      :overflow => false
+    }
+  }
 }

@@ -1,5 +1,5 @@
 #!/bin/sh
-# Runs a long program, two crowded ones, a wide one and a deep one through $PROGRAM.
+# Runs a long program, two crowded ones, a wide one, a deep one and a long order through $PROGRAM.
 set -eu
 
 # Checks a row of the report in the file out, whatever its spacing.
@@ -51,3 +51,10 @@ BEGIN {
   printf " { n = 7 "; times("}", 1000)
 }' | "$PROGRAM" > out
 expect_row 'final n 7 7 7'
+
+# An order of 60,000 names, which is about as long as one argument can be.
+order=$(awk 'BEGIN { printf "b"; for (i = 1; i < 60000; i++) printf ",b" }')
+echo 'counter n = 0  invariant near: n < 60000
+  task a { repeat 60000 { enter { n -= 1 } } }  task b { repeat 60000 { enter { n += 1 } } }' \
+  | "$PROGRAM" --order "$order" > out
+expect_row 'automatic: near is false at step 180000, line 2: b leaves'
