@@ -118,6 +118,9 @@ pub fn Branch.play(edit self, task: Task, max_steps: Int, run: ProofOnly<Run>) -
     }
 
     event = next else panic("a task can run until the turn is over")
+
+    // The branch's step is the one that `--order` would take.
+    prove longer.event(step) == event and event.step == step by { unfold longer.stage(step) 1 }
     if @observe(event, proof_only(longer)) is some(trouble) { troubles.push_unique(trouble) }
   }
 
@@ -143,7 +146,6 @@ fn Branch.observe(edit self, event: Event, run: ProofOnly<Run>) -> Trouble? {
   breach = @assumptions.observe(event, run)
   if breach is not none or event.action is :woke(_, :ran_on) { return :broken_assumption }
   violation = violation_at(@program, event, @machine.monitor.counters.values)
-  prove if violation is some(found) { is_violated(run, found.broken, event.step) }
   if violation is none { none } else { :broken_invariant }
 }
 

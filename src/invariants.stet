@@ -35,7 +35,23 @@ pub spec fn is_first_violation(run: Run, end: Int, found: Violation?) -> Bool {
   }
 }
 
-// Takes a step, with the counters as it left them.
+// Takes each step in turn, with the counters as it left them.
+pub fn keep_first_violation(
+  edit first: Violation?,
+  program: Program,
+  event: Event,
+  values: [Int],
+  run: ProofOnly<Run>,
+) {
+  proved require identical(program, run.program), run.has(event), values == run.values(event.step)
+  proved require is_first_violation(run, event.step - 1, first)
+  claim is_first_violation(run, event.step, first)
+
+  if program.invariants.is_empty() or first is not none { return }
+  first = violation_at(program, event, values)
+}
+
+// Returns the first invariant that the step leaves false, if it's a step that's checked.
 pub fn violation_at(program: Program, event: Event, values: [Int]) -> Violation? {
   if not gives_up_monitor(event.action) { return none }
   broken = try program.invariants.find_where(formula => not formula.evaluate(values))

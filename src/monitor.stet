@@ -214,7 +214,6 @@ fn take_turn(edit entry: Deque<Turn>, chosen: Task?) -> Turn? {
   }
 
   if chosen is some(task) and place_for_turn(entry, task) is some(place) {
-    prove was == was[..place] + [was[place]] + was[place + 1..]
     return entry.remove(place)
   }
 

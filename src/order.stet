@@ -41,6 +41,7 @@ fn use_name(order: [Task], edit used: Size, entry: Deque<Turn>) -> Task? {
   claim result == order.get(position), used == min(position + 1, order.size)
 
   while order.get(used) is some(task) {
+    // Dropping a name that can't have the turn doesn't change which one does.
     invariant used <= order.size, next_name(order, used, entry.items()) == position
 
     used += 1

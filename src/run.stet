@@ -172,8 +172,5 @@ pub proof fn Run.keeps_its_past(self, task: Task, end: Int) {
   claim @agrees_with(@then(task), end), @then(task).names_every_turn(end)
 
   if end > 0 { @keeps_its_past(task, end - 1) }
-  prove identical(@stage(end), @then(task).stage(end)) by {
-    unfold @stage(end) 1
-    unfold @then(task).stage(end) 1
-  }
+  prove identical(@stage(end), @then(task).stage(end))
 }

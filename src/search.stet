@@ -42,9 +42,6 @@ pub fn search(program: Program, discipline: Discipline, limits: Limits = Limits 
   var budget = Budget(program, limits)
   budget.hold_branch()
   while leads.pop_front() is some(lead) {
-    invariant are_real(findings, program, discipline)
-    invariant are_on_trail(leads.items(), trail, program, discipline)
-
     spec run = Run { program, discipline, order: trail.order_at(lead.link) }
     for task in lead.branch.choices() {
       invariant are_real(findings, program, discipline)

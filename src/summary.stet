@@ -2,7 +2,7 @@
 import ./assumptions { is_misled }
 import ./counters { Condition }
 import ./expression
-import ./invariants { Violation, is_first_violation, violation_at }
+import ./invariants { Violation, is_first_violation, keep_first_violation }
 import ./lapses { Lapse, Watch, is_broken_at, is_first }
 import ./machine { Event }
 import ./monitor { Discipline, Monitor, Task }
@@ -102,9 +102,13 @@ pub fn summarize(program: Program, discipline: Discipline, order: [Task] = []) -
     last_task = event.task
     totals.count_wakeup(event)
     watch.observe(event, runner.machine.monitor.counters, proof_only(run))
-    if first_violation is none {
-      first_violation = violation_at(program, event, runner.machine.monitor.counters.values)
-    }
+    keep_first_violation(
+      edit first_violation,
+      program,
+      event,
+      runner.machine.monitor.counters.values,
+      proof_only(run),
+    )
   }
 
   proof watch.has_the_first(run, :any_lapse, runner.machine.steps)

@@ -41,12 +41,6 @@ pub fn Trail.add(edit self, link: Link) -> Size {
     }
   }
 
-  prove every position in 0..@links.size {
-    order_ending(@links + [link], position) == order_ending(@links, position)
-  } by {
-    later_links_change_nothing(@links, link, position)
-  }
-
   @links.push(link)
   @links.size - 1
 }
@@ -64,14 +58,4 @@ pub fn Trail.order(self, last: Link) -> List<Task> {
   }
 
   tasks.into_list()
-}
-
-proof fn later_links_change_nothing(links: [Link], added: Link, position: Int) {
-  require 0 <= position < links.size
-  decreases position
-  claim order_ending(links + [added], position) == order_ending(links, position)
-
-  if links[position].earlier is some(earlier) and earlier < position {
-    later_links_change_nothing(links, added, earlier)
-  }
 }
