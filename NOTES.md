@@ -1,7 +1,8 @@
 # Notes
 
 ## Open questions
-There are none.
+- Should `--order` be able to read its list from a file? The search can print an order of millions
+  of names, but Linux won't pass an argument of over 128 KiB, so one that long can't be replayed.
 
 ## Rules that must always hold
 Rules 1 to 9 hold in every order of turns.
@@ -59,8 +60,8 @@ Rules 1 to 9 hold in every order of turns.
   or `repeat`, even outside the monitor. If a counter `while` is declared above, it's just a name.
 - Blocks may nest 1,000 deep, and so may a test's parentheses and `not`s. That protects the stack.
 - `invariant` starts a declaration only outside a task. Anywhere else it's just a name.
-- A name in `--order` is taken as it's written, so one with a space around it is no task's. The names
-  are checked after the program is read, so a mistake in the program is reported first.
+- A name in `--order` is taken as it's written, so one with a space around it is no task's. The
+  names are checked after the program is read, so a mistake in the program is reported first.
 - Each discipline has the search's whole limit to itself. One that gives up after n turns still
   lists what it had found in turn n + 1, even if it couldn't finish that turn.
 - The line for giving up has one form for every number, so it can say "0 turns" or "1 turns".

@@ -2,7 +2,8 @@
 
 `whoruns` runs one monitor program under three wakeup disciplines. It shows the first point where a
 waiting task's assumption stops being true, the queues side by side at the first difference, and the
-switches that each discipline costs.
+switches that each discipline costs. It can also search every order of the tasks for trouble, and
+replay one.
 
     stet build -o tmp/whoruns
     tmp/whoruns examples/stolen.mon
@@ -43,10 +44,11 @@ In that example, Ann waits for an item and the cook signals her, but Bob is alre
       handoff: bob on filled, which is false
       automatic: bob on filled, which is false
 
-The other examples are a signal that comes too `early`, one that's `forgotten`, and a bounded
-`buffer` that's right. With no file, it reads standard input. It exits with 0 whatever it finds, 1
-for a mistake in the program or an overflow, 2 for a bad option or file, and 3 if output was lost.
-A closed pipe, as with `| head`, ends it quietly with 141.
+The other examples are a signal that comes too `early`, one that's `forgotten`, a wakeup that can be
+`lost`, and a bounded `buffer` and dining `philosophers` that are right. With no file, it reads
+standard input. It exits with 0 whatever it finds, 1 for a mistake in the program or an overflow
+outside a search, 2 for a bad option or file, and 3 if output was lost. A closed pipe, as with
+`| head`, ends it quietly with 141.
 
 ## What a task assumes
 There are two kinds of assumption. The one that's called first is the one that broke first.
@@ -70,8 +72,61 @@ and Bob takes the item at her signal.
 Nothing is reported if the task left, or looked again, or the condition was true again in time.
 
 So "none" doesn't show that a program is right. An assignment to some other counter isn't noticed:
-had Ann ended with `eaten += 1`, the report would say "none". And there's one fixed schedule, so
+had Ann ended with `eaten += 1`, the report would say "none". And a report is about one order, so
 another might have trouble. With Bob declared before the cook, stolen.mon has no broken assumption.
+
+## Invariants
+`invariant stock: items >= 0` says what must stay true. It's refused if it's false at the start, and
+it's checked after each step in which a task leaves, sleeps or hands over. If a program has any, the
+report gains a section, where a tie goes to the first declared. With that line, stolen.mon gets:
+
+    FIRST BROKEN INVARIANT
+      handoff: none
+      continue: stock is false at step 13, line 9: ann leaves
+      automatic: none
+
+## Other orders
+    tmp/whoruns --search examples/lost.mon
+    tmp/whoruns --trace --order ann,bob,cook,cook,ann examples/lost.mon
+
+A *turn* begins whenever the monitor goes to the entry queue, and lasts until the next. Any task in
+that queue may have it, except a woken task that's behind another. `--order` names the tasks that
+get the turns, and each discipline reads the list from its start. A name that can't have the turn is
+dropped, and once the list runs out, turns go to the front of the queue.
+
+`--search` tries every choice at every turn, and can't go with `--order` or `--trace`.
+
+    SEARCH OF EVERY ORDER
+      handoff: none
+      continue: lost wakeup, with --order ann,bob,cook,cook,ann
+      automatic: none
+
+| Trouble | What happens |
+|-|-|
+| broken invariant | An invariant is false when it's checked. The run goes on. |
+| runs on a broken assumption | A task runs on from a false wakeup, or assigns on an assumption that it lost after its wait. The run goes on. |
+| lost wakeup | The run ends with a sleeper whose condition is true. |
+| asleep forever | The run ends with sleepers, whose conditions are all false. |
+| overflow | An assignment doesn't fit. That ends the run, and counts as no other trouble. |
+
+Each trouble comes with the order that shows it in the fewest turns. In a tie, the task declared
+first wins, at the first place where the orders differ. A replay runs all three disciplines to the
+end, so an overflow in any of them still costs the report. The order also has to fit in one
+argument, which Linux limits to 128 KiB.
+
+### The search's limit
+Orders that leave the same counters, queues and assumptions are only followed once, and tasks that
+are declared together count as interchangeable. So `task ann, bob { … }` is searched much faster
+than two copies of its code. Each example takes under a second.
+
+Each discipline gets 30 billion units of work and 900 MB. Both are estimated from the program, on
+the high side, so the output is the same on every machine (src/budget.stet). For a small program,
+that's a few million turns or some tens of millions of steps, with about 150,000 unfinished runs
+held at once. Five philosophers can eat four times each, but not five. A larger program gets fewer.
+The slowest search that was measured took about 20 seconds in all, and the largest 600 MB.
+
+At the limit, a discipline prints what it found, and a line such as `gave up after 12 turns`. Every
+order of up to that many turns was tried.
 
 ## The disciplines
 | Name | A signal | When the monitor falls free, it goes to |
@@ -80,15 +135,17 @@ another might have trouble. With Bob declared before the cook, stolen.mon has no
 | continue (Mesa) | moves the first sleeper to the back of the entry queue. The signaler runs on | the entry queue |
 | automatic | is ignored | the oldest sleeper whose condition is true, and then the entry queue |
 
-Every queue is first come, first served. Tasks start in the entry queue in the order that they're
-declared, and one that leaves and enters again goes to its back. A *switch* is a step by another
-task than the one before. Automatic rechecking tests a condition again only if it has a sleeper, and
-its bit mask of counters overlaps the mask of those that changed since the monitor was last free.
+Every queue is first come, first served, unless `--order` picks from the entry queue. Tasks start
+there in the order that they're declared, and one that leaves and enters again goes to its back. A
+*switch* is a step by another task than the one before. Automatic rechecking tests a condition again
+only if it has a sleeper, and its bit mask of counters overlaps the mask of those that changed since
+the monitor was last free.
 
 ## Writing a program
     counter items = 0                          # a signed 64-bit number
     condition filled: items > 0                # a queue, and what its sleepers assume
     condition roomy: not (items >= 2)
+    invariant stock: items >= 0                # true whenever a task gives up the monitor
 
     task ann, bob {                            # two tasks with the same code
       repeat 3 {                               # this works inside the monitor too
@@ -115,7 +172,8 @@ with `==`, `!=`, `<`, `<=`, `>` or `>=`, and joins comparisons with `not`, `and`
 parentheses. Declare a name before you use it. Line breaks are free, and a statement may end in `;`.
 
 ## What's proved
-These hold for every compiled program, at each step of a run.
+These hold for every compiled program, in every order, at each step of a run.
+- A turn goes to the order's next name that may have it, or else to the front of the entry queue.
 - A task has the monitor from when it enters, wakes or takes it back until it leaves, sleeps or
   hands it over. No other takes a step meanwhile.
 - Counters start at their declared values, and only the active task's assignments change them.
@@ -139,16 +197,21 @@ These hold for the findings that the report is written from.
 - The first broken assumption really happened, and none of either kind broke any earlier. If none is
   found, there's none of either kind. The same goes for the first that a task runs on, and every one
   that's lost after a wait counts as such. A tie goes to the one that ends first.
+- The first broken invariant really was false after a step that's checked, and none was after an
+  earlier one. If none is found, none broke. A tie goes to the first declared.
 - The tasks that are asleep forever are just those that hadn't finished when the run ended. Each is
   listed once, under its own condition, which is rightly called true or false. Under automatic
   rechecking it's always false. The final counters are those at the run's end.
 
-The proofs start from the compiled instructions and stop at those findings. They're about the one
-fixed schedule, and don't show that the command never panics, or that it comes to an end.
+Each order that the search finds leads to that trouble under that discipline, even if it gave up.
+That it misses nothing is only tested.
 
-The rest is only tested. On made-up programs that use every kind of statement, sum and test, a plain
-model checks each step and its line, the queues after it, and every byte that `--trace` and the
-report print. That covers what the proofs leave out:
+The proofs start from the compiled instructions and a list of tasks, and stop at those findings.
+They don't show that the command never panics, or that it comes to an end.
+
+The rest is only tested. On made-up programs that use every kind of statement, sum and test, in the
+usual order and made-up ones, a plain model checks every byte that `--trace` and the report print.
+In the usual order it checks the queues after each step too. That covers what the proofs leave out:
 - that the text is compiled rightly, and that a task follows its code and finishes only at its end
 - that a step names the `if` that it tested, which decides the assumptions that it ends
 - the order of the urgent queue and of tasks that enter, which condition automatic rechecking serves
@@ -156,6 +219,11 @@ report print. That covers what the proofs leave out:
 - that the queues don't differ before the steps do, and who runs next
 - the totals, and that the masks save the rechecks that they should
 - that there's a report unless a counter overflows, and that it says what was found
+
+For the search, the model runs small made-up programs in every order, one by one. That checks that
+no trouble is missed, that each order is the shortest and wins its ties, and that a search that
+gives up has tried the turns that it says. Examples check which orders are only followed once, and
+how the findings are printed. slow/limits.sh measures the time and memory of searches that give up.
 
 Examples check the parser's complaints and the exit codes. The complaints about `while` and about a
 sum's signs are also tried all through made-up programs. A counter's overflow is checked at run
