@@ -1,19 +1,18 @@
 # Notes
 
 ## Open questions
-- Should `--order` be able to read its list from a file? The search can print an order of millions
-  of names, but Linux won't pass an argument of over 128 KiB, so one that long can't be replayed.
+None.
 
 ## Rules that must always hold
-Rules 1 to 9 hold in every order of turns.
+Rules 1 to 9 and 13 hold in every order of turns.
 1. At most one task is active inside the monitor, and only that task changes a counter. It stays
    active until it leaves, sleeps or hands the monitor over.
 2. No task is lost or duplicated. Each is inside, in exactly one queue, or finished.
 3. With immediate handoff, the awakened task runs next, and sees exactly the values that the
-   signaler left.
+   signaler left. The step that hands over has already taken it out of `waiting`.
 4. With automatic rechecking, a task resumes only when its condition is true.
 5. With automatic rechecking, no eligible waiter is overlooked when the monitor falls free, though
-   only the conditions that read a changed counter are rechecked.
+   only the conditions that read a changed counter or count of sleepers are rechecked.
 6. What's reported as first is first: no earlier step differs, and no assumption of either kind
    broke earlier. Each broken assumption that's shown really happened, and "none" means that there's
    none of either kind.
@@ -26,6 +25,9 @@ Rules 1 to 9 hold in every order of turns.
 11. Each order that the search prints, given to `--order`, leads to that trouble under that
     discipline, though an overflow still costs that report.
 12. A search stops by itself, and the same program always gets the same output.
+13. `waiting(c)` is always the number of tasks that are asleep on `c`.
+14. A program pays nothing toward the search's limit for a count of sleepers that it doesn't read.
+    So one with no `waiting(…)` gets the same output as before that term, even if a search gives up.
 
 ## Other rules
 - The first difference is the first step that isn't the same under all three disciplines. It's
@@ -39,7 +41,10 @@ Rules 1 to 9 hold in every order of turns.
   When one step breaks several, the one shown is the one whose last row comes first.
 - An assumption that's lost after the wait counts as one that a task runs on. In the totals,
   "false, ran on" only counts wakeups.
-- A condition or an `if` reads every counter that it names, even one that its answer doesn't need.
+- A condition or an `if` reads every counter and count of sleepers that it names, even one that its
+  answer doesn't need.
+- A step that changes `waiting(c)` can break an assumption of either kind, even its own task's. To
+  wait on `c` or signal it is neither to read that count nor to assign it.
 - A broken assumption is only called harmless if it's true again when the task wakes. A task that
   goes back to sleep has used up its signal, and may never get another.
 - A step is one assignment, `if`, `wait` or `signal`, or entering, leaving, waking or taking the
@@ -49,6 +54,7 @@ Rules 1 to 9 hold in every order of turns.
 - Under handoff, the signaler takes the monitor back even if all it has left to do is leave, and
   that costs a switch.
 - Storing the value that a counter already has isn't a change. Changing it and changing it back is.
+  A count of sleepers changes whenever a task joins or leaves that queue.
 - A task's own test at a `wait` isn't counted as a recheck.
 - One discipline's overflow costs the whole report, though `--trace` still prints the steps before
   it. If several overflow, the error names the earliest, and in a tie the leftmost.
@@ -60,6 +66,8 @@ Rules 1 to 9 hold in every order of turns.
   or `repeat`, even outside the monitor. If a counter `while` is declared above, it's just a name.
 - Blocks may nest 1,000 deep, and so may a test's parentheses and `not`s. That protects the stack.
 - `invariant` starts a declaration only outside a task. Anywhere else it's just a name.
+- `waiting(` starts a count only where a sum's term may be. So `waiting(c) = 1` is refused as a bad
+  assignment to a counter `waiting`.
 - A name in `--order` is taken as it's written, so one with a space around it is no task's. The
   names are checked after the program is read, so a mistake in the program is reported first.
 - Each discipline has the search's whole limit to itself. One that gives up after n turns still
