@@ -102,7 +102,7 @@ pub spec fn Assumptions.has_seen(self, run: Run, step: Int) -> Bool {
 
 pub fn Assumptions.new(program: Program) -> Assumptions {
   condition_reads = counters_read(program.tests)
-  var readers = List.filled(program.initial_values.size, List<Condition>())
+  var readers = List.filled(program.layout.initial_values.size, List<Condition>())
   for condition, counters in condition_reads {
     invariant every counter, conditions in readers {
       every other: Condition {
@@ -131,7 +131,7 @@ pub fn Assumptions.new(program: Program) -> Assumptions {
     condition_reads: Frozen.of(condition_reads),
     choice_reads: Frozen.of(counters_read(program.choice_tests)),
     readers: Frozen.of(readers),
-    values: program.initial_values,
+    values: program.layout.initial_values,
     ledger: Ledger {
       latest: List.filled(program.task_names.size, Map()),
       holders: List.filled(program.tests.size, Holders {}),

@@ -51,14 +51,14 @@ fn step_work(program: Program) -> Int {
   }
 
   watched = program.tests.sum(test_size) + program.invariants.sum(test_size)
-  mask_words = (program.tests.size + 1) * program.initial_values.size.ceil_div(64)
+  mask_words = (program.tests.size + 1) * program.layout.initial_values.size.ceil_div(64)
   150 + 50 * largest + 5 * min(jumps, 2 * max_nesting) + 12 * watched + mask_words
 }
 
 fn branch_bytes(program: Program) -> Int {
   by_start = task_bytes(program)
   1000
-    + 25 * program.initial_values.size
+    + 25 * program.layout.initial_values.size
     + 200 * program.tests.size
     + program.starts.sum(start => by_start[start])
 }

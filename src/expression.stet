@@ -1,7 +1,8 @@
 // Sums and tests over a monitor's counters, and the bit mask of the counters that a test reads.
 import bitset { BitSet }
 
-// A counter's position in the list of values, and its bit in a mask.
+// A counter's position in the list of values, and its bit in a mask. A condition's tally of
+// sleepers has one too (layout.stet).
 pub type Counter = Size
 
 // Sums are worked out in 128 bits, so testing a condition can't overflow, whenever it's done.

@@ -78,12 +78,12 @@ pub type Machine {
 
 pub fn Machine.new(program: Program, discipline: Discipline) -> Machine {
   claim result.monitor.discipline == discipline, result.monitor.counters.tests == program.tests
-  claim result.monitor.counters.values == program.initial_values
+  claim result.monitor.counters.values == program.layout.initial_values
   claim result.steps == 0, result.monitor.woken().size == 0, result.monitor.goes_to_entry()
 
   var contexts = program.starts.map(start => Context { at: start })
   for edit context in contexts { context.go_to(program, context.at) }
-  monitor = Monitor(discipline, contexts.size, program.initial_values, program.tests)
+  monitor = Monitor(discipline, contexts.size, program.layout, program.tests)
   Machine { program, monitor, contexts }
 }
 
@@ -111,7 +111,7 @@ pub fn Machine.step(edit self, chosen: Task? = none) -> Event? {
   claim if old @monitor.owner is :active(task) {
     if succeeds { result is some(event) and event.task == task }
   } else {
-    @monitor.counters.values == old @monitor.counters.values
+    @monitor.layout.same_counters(old @monitor.counters.values, @monitor.counters.values)
   }
 
   // A task only gets the monitor by entering, waking or taking it back, while nobody is active.
@@ -128,13 +128,13 @@ pub fn Machine.step(edit self, chosen: Task? = none) -> Event? {
     }
   }
 
-  // Only an assignment changes a counter, and just as it says.
+  // Only an assignment changes a declared counter, and just as it says.
   claim if succeeds and result is some(event) {
     if event.action is :assigned(counter, value) {
       counter < old @monitor.counters.values.size
         and @monitor.counters.values == (old @monitor.counters.values).with_item_at(counter, value)
     } else {
-      @monitor.counters.values == old @monitor.counters.values
+      @monitor.layout.same_counters(old @monitor.counters.values, @monitor.counters.values)
     }
   }
 
@@ -209,7 +209,7 @@ pub fn Machine.step(edit self, chosen: Task? = none) -> Event? {
       and result is some(event)
       and event.action is :signaled(condition, :handed_to(task)) {
     @monitor.owner == :handed(Turn { task, reason: :woken(condition) })
-      and @monitor.counters.values == old @monitor.counters.values
+      and @monitor.layout.same_counters(old @monitor.counters.values, @monitor.counters.values)
   }
 
   claim if old @monitor.owner is :handed(turn) and turn.reason is :woken(condition) {
@@ -218,6 +218,11 @@ pub fn Machine.step(edit self, chosen: Task? = none) -> Event? {
       and event.task == turn.task
       and event.action is :woke(found, _)
       and found == condition
+  }
+
+  // That task runs on with just the values that the signal left, tallies and all.
+  claim if old @monitor.owner is :handed(_) and @monitor.owner is :active(_) {
+    @monitor.counters.values == old @monitor.counters.values
   }
 
   // A wakeup is called true exactly when it is, and under automatic rechecking it always is.

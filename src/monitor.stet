@@ -1,7 +1,8 @@
 // A monitor: a lock, its counters, and the queues of the tasks that wait for it. It knows nothing
 // of the tasks' code. Each method other than `dispatch` is called on behalf of the active task.
 import ./counters { Condition, Counters }
-import ./expression { Counter, Test, is_true }
+import ./expression { Counter, Test, is_true, reads }
+import ./layout { Layout }
 
 // A task's position in the list of tasks.
 pub type Task = Size
@@ -28,6 +29,7 @@ pub type Signaled = nobody | handed_to(Task) | readied(Task) | ignored
 pub type Monitor {
   pub readonly discipline: Discipline,
   pub readonly task_count: Size,
+  pub readonly layout: Frozen<Layout>,
   pub readonly counters: Counters,
   pub readonly owner: Owner,
   pub readonly entry: Deque<Turn>,
@@ -52,6 +54,18 @@ pub type Monitor {
   claim if @discipline is not :signal_and_continue {
     every turn in @entry.items() { turn.reason is :entering }
   }
+  // `waiting(c)` is always the number of tasks that are asleep on c.
+  claim every condition, queue in @sleepers {
+    if @layout.tally_of(condition) is some(tally) { @counters.values.get(tally) == queue.size }
+  }
+  // A task doesn't change its own condition's answer by sleeping or waking.
+  claim none_counts_itself(@layout, @counters.tests)
+
+spec fn none_counts_itself(layout: Layout, tests: [Test]) -> Bool {
+  every condition, formula in tests {
+    if layout.tally_of(condition) is some(tally) { not reads(formula, tally) }
+  }
+}
 
 spec fn is_owner(owner: Owner, task: Task) -> Bool {
   owner == :active(task) or (owner is :handed(turn) and turn.task == task)
@@ -105,9 +119,15 @@ pub proof fn Monitor.woken_once(self, task: Task) {
 pub fn Monitor.new(
   discipline: Discipline,
   task_count: Size,
-  values: [Int],
+  layout: Layout,
   tests: [Test],
 ) -> Monitor {
+  for condition, formula in tests {
+    if layout.tally_of(condition) is some(tally) and formula.mask().has(tally) {
+      panic("a condition that counts its own sleepers isn't compiled")
+    }
+  }
+
   var entry = Deque<Turn>()
   for task in 0..task_count {
     invariant every other: Task {
@@ -120,7 +140,8 @@ pub fn Monitor.new(
   Monitor {
     discipline,
     task_count,
-    counters: Counters(values, tests),
+    layout: Frozen.of(layout),
+    counters: Counters(layout.initial_values, tests),
     owner: :free,
     entry,
     urgent: Deque(),
@@ -234,7 +255,8 @@ pub fn Monitor.dispatch(edit self, chosen: Task? = none) -> Turn? {
 
   // Nobody gets in ahead of a task that was handed the monitor, and no counter changes on the way.
   claim if old @owner is :handed(turn) { result == turn }
-  claim @counters.values == old @counters.values
+  claim @layout.same_counters(old @counters.values, @counters.values)
+  claim @discipline is :automatic or @counters.values == old @counters.values
 
   claim if result is some(turn) { (old self).respects(chosen, turn.task) }
 
@@ -268,7 +290,7 @@ pub fn Monitor.dispatch(edit self, chosen: Task? = none) -> Turn? {
   turn = if @owner is :handed(handed) {
     handed
   } else if @discipline is :automatic and recheck(edit @counters, @sleepers) is some(condition) {
-    wake_first(edit @sleepers, condition)
+    wake_first(edit @sleepers, edit @counters, @layout, condition)
   } else if @urgent.pop_front() is some(task) {
     Turn { task, reason: :returning }
   } else {
@@ -316,6 +338,7 @@ fn recheck(edit counters: Counters, sleepers: [Deque<Sleeper>]) -> Condition? {
 }
 
 pub fn Monitor.set(edit self, counter: Counter, value: Int) {
+  require not @layout.is_tally(counter)
   proved require @owner is :active(_)
 
   @counters.set(counter, value)
@@ -331,6 +354,7 @@ pub fn Monitor.check(edit self, condition: Condition) -> Bool {
 pub fn Monitor.sleep(edit self, condition: Condition) {
   task = @active_task()
   @sleepers[condition].push_back(Sleeper { task, ticket: @next_ticket })
+  recount(edit @counters, @layout, condition, @sleepers[condition])
   @next_ticket += 1
   @owner = :free
 }
@@ -338,7 +362,7 @@ pub fn Monitor.sleep(edit self, condition: Condition) {
 // Wakes the task that has slept longest on the condition, whether or not the condition is true.
 // Automatic rechecking has no use for signals, and ignores them.
 pub fn Monitor.signal(edit self, condition: Condition) -> Signaled {
-  claim @counters.values == old @counters.values
+  claim @layout.same_counters(old @counters.values, @counters.values)
 
   // Under handoff, the first sleeper has the monitor at once.
   claim if @discipline is :handoff and (old @sleepers)[condition].items().first() is some(first) {
@@ -356,13 +380,13 @@ pub fn Monitor.signal(edit self, condition: Condition) -> Signaled {
 
   match @discipline {
     :handoff => {
-      turn = wake_first(edit @sleepers, condition)
+      turn = wake_first(edit @sleepers, edit @counters, @layout, condition)
       @urgent.push_back(signaler)
       @owner = :handed(turn)
       :handed_to(turn.task)
     }
     :signal_and_continue => {
-      turn = wake_first(edit @sleepers, condition)
+      turn = wake_first(edit @sleepers, edit @counters, @layout, condition)
       @entry.push_back(turn)
       :readied(turn.task)
     }
@@ -370,9 +394,20 @@ pub fn Monitor.signal(edit self, condition: Condition) -> Signaled {
   }
 }
 
-fn wake_first(edit sleepers: List<Deque<Sleeper>>, condition: Condition) -> Turn {
+fn wake_first(
+  edit sleepers: List<Deque<Sleeper>>,
+  edit counters: Counters,
+  layout: Layout,
+  condition: Condition,
+) -> Turn {
   sleeper = sleepers[condition].pop_front() else panic("only a queue with a sleeper is woken")
+  recount(edit counters, layout, condition, sleepers[condition])
   Turn { task: sleeper.task, reason: :woken(condition) }
+}
+
+// Brings the condition's tally, if it has one, up to date with its queue.
+fn recount(edit counters: Counters, layout: Layout, condition: Condition, queue: Deque<Sleeper>) {
+  if layout.tally_of(condition) is some(tally) { counters.set(tally, queue.size) }
 }
 
 // Frees the monitor. A task that `comes_back` goes straight to the back of the entry queue.

@@ -4,10 +4,15 @@ const ann = 0
 const bob = 1
 const cy = 2
 
-// Condition n is that counter n is positive.
+const tally = 2
+
+// Condition n is that counter n is positive. Only condition 0 has a tally.
 fn three_tasks(discipline: Discipline) -> Monitor {
   tests = List<Test>.filled_by(2, counter => :compare(Sum { added: [counter] }, :greater, Sum {}))
-  Monitor(discipline, 3, [0, 0], tests)
+  var layout = Layout()
+  for _ in tests { layout.add_counter(0) }
+  expect layout.add_tally(0) == tally
+  Monitor(discipline, 3, layout, tests)
 }
 
 fn Monitor.enter_and_sleep(edit self, task: Task, condition: Condition) {
@@ -121,4 +126,24 @@ test "a handoff, the urgent queue and automatic rechecking come before a chosen 
   monitor = about_to_signal(:automatic)
   monitor.leave(comes_back: false)
   expect monitor.dispatch(cy)?.task == ann
+}
+
+test "a tally counts the sleepers on its own condition" {
+  var monitor = three_tasks(each(Discipline.all))
+  monitor.enter_and_sleep(ann, 0)
+  monitor.enter_and_sleep(bob, 1)
+  expect monitor.counters.values == [0, 0, 1]
+  monitor.enter_and_sleep(cy, 0)
+  expect monitor.counters.values == [0, 0, 2]
+}
+
+test "a task leaves the tally at its signal, or under automatic rechecking when it wakes" {
+  discipline = each(Discipline.all)
+  var monitor = about_to_signal(discipline)
+  _ = monitor.signal(0)
+  expect monitor.counters.values[tally] == Int(discipline is :automatic)
+
+  if discipline is not :handoff { monitor.leave(comes_back: false) }
+  expect monitor.dispatch(ann)?.task == ann
+  expect monitor.counters.values[tally] == 0
 }

@@ -1,6 +1,7 @@
 // Compiles a monitor program's text to flat instructions. README.md describes the language.
 import ./counters { Condition }
 import ./expression { Counter, Sum, Test }
+import ./layout { Layout }
 import ./syntax { Reader }
 
 // An instruction's position in the program's code.
@@ -30,7 +31,7 @@ pub data Instruction { operation: Operation, line: Int }
 
 pub data Program {
   counter_names: List<Text> = [],
-  initial_values: List<Int> = [],
+  layout: Layout = Layout(),
   condition_names: List<Text> = [],
   tests: List<Test> = [],
   choice_tests: List<Test> = [],
@@ -57,7 +58,7 @@ fn Compiler.declaration(edit self) {
     @program.counter_names.push(@reader.declare(:counter, @program.counter_names.size))
     @reader.demand("=")
     is_negative = @reader.eat("-")
-    @program.initial_values.push(@reader.number(is_negative))
+    @program.layout.add_counter(@reader.number(is_negative))
   } else if @reader.eat_keyword("condition") {
     @program.condition_names.push(@reader.declare(:condition, @program.condition_names.size))
     @reader.demand(":")
@@ -78,7 +79,7 @@ fn Compiler.invariant_declaration(edit self) {
   name = @reader.declare(:invariant, @program.invariants.size)
   @reader.demand(":")
   formula = @reader.formula()
-  if not formula.evaluate(@program.initial_values) {
+  if not formula.evaluate(@program.layout.initial_values) {
     fail @reader.error_at(offset, "`{name}` is false at the start")
   }
 

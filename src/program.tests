@@ -18,7 +18,7 @@ fn place_after(text: Str) -> Text {
 test "declarations keep their order, and instructions their lines" {
   program =
     compile("counter a = -2\ncounter b = 7\ntask x, y \{\nenter \{\n}\n}\ntask z \{ enter \{} }")
-  expect program.counter_names == ["a", "b"] and program.initial_values == [-2, 7]
+  expect program.counter_names == ["a", "b"] and program.layout.initial_values == [-2, 7]
   expect program.task_names == ["x", "y", "z"] and program.starts == [0, 0, 3]
   expect program.code.map(instruction => instruction.line) == [4, 5, 6, 7, 7, 7]
 }
