@@ -30,7 +30,7 @@ pub type Operation =
 pub data Instruction { operation: Operation, line: Int }
 
 pub data Program {
-  counter_names: List<Text> = [],
+  counter_names: Map<Counter, Text> = Map(),  // A tally has none.
   layout: Layout = Layout(),
   condition_names: List<Text> = [],
   tests: List<Test> = [],
@@ -50,19 +50,22 @@ pub fn compile(text: Str) -> Program {
   var compiler = Compiler { reader: Reader(text), program: Program {} }
   while not compiler.reader.is_at_end() { compiler.declaration() }
   if compiler.program.task_names.is_empty() { fail compiler.reader.error("there are no tasks") }
+  compiler.program.layout = compiler.reader.layout
   compiler.program
 }
 
 fn Compiler.declaration(edit self) {
   if @reader.eat_keyword("counter") {
-    @program.counter_names.push(@reader.declare(:counter, @program.counter_names.size))
+    counter = @reader.layout.initial_values.size
+    @program.counter_names[counter] = @reader.declare(:counter, counter)
     @reader.demand("=")
     is_negative = @reader.eat("-")
-    @program.layout.add_counter(@reader.number(is_negative))
+    @reader.layout.add_counter(@reader.number(is_negative))
   } else if @reader.eat_keyword("condition") {
-    @program.condition_names.push(@reader.declare(:condition, @program.condition_names.size))
+    condition = @program.condition_names.size
+    @program.condition_names.push(@reader.declare(:condition, condition))
     @reader.demand(":")
-    @program.tests.push(@reader.formula())
+    @program.tests.push(@reader.condition_test(condition))
   } else if @reader.eat_keyword("invariant") {
     @invariant_declaration()
   } else if @reader.eat_keyword("task") {
@@ -79,7 +82,7 @@ fn Compiler.invariant_declaration(edit self) {
   name = @reader.declare(:invariant, @program.invariants.size)
   @reader.demand(":")
   formula = @reader.formula()
-  if not formula.evaluate(@program.layout.initial_values) {
+  if not formula.evaluate(@reader.layout.initial_values) {
     fail @reader.error_at(offset, "`{name}` is false at the start")
   }
 

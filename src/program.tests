@@ -18,7 +18,7 @@ fn place_after(text: Str) -> Text {
 test "declarations keep their order, and instructions their lines" {
   program =
     compile("counter a = -2\ncounter b = 7\ntask x, y \{\nenter \{\n}\n}\ntask z \{ enter \{} }")
-  expect program.counter_names == ["a", "b"] and program.layout.initial_values == [-2, 7]
+  expect program.counter_names.values() == ["a", "b"] and program.layout.initial_values == [-2, 7]
   expect program.task_names == ["x", "y", "z"] and program.starts == [0, 0, 3]
   expect program.code.map(instruction => instruction.line) == [4, 5, 6, 7, 7, 7]
 }
@@ -127,11 +127,56 @@ test "an invariant shares the one set of names, and isn't a condition" {
     == "1:48: `i` is an invariant, not a condition"
 }
 
-test "anything may be called `invariant`" {
+test "anything may be called `invariant` or `waiting`" {
   text = `
     counter N = 0 condition C: 0 < N invariant I: N >= 0
     task T { enter { N += 1 N = N wait until C } }
     `
 
-  expect compile(text.replace(each("N", "C", "I", "T"), "invariant")).code == compile(text).code
+  expect compile(text.replace(each("N", "C", "I", "T"), each("invariant", "waiting"))).code
+    == compile(text).code
+}
+
+test "spaces, line breaks and comments are free inside a count of sleepers" {
+  gap = each("", " ", "\n", " # a comment\n")
+  expect operations("enter \{ a -= waiting{gap}({gap}c{gap}) - b + waiting(c) }")[1]
+    == :assign(0, Sum { added: [1, 0], subtracted: [2, 2] })
+}
+
+test "a count of anything but a condition above gets the complaint that `signal` does" {
+  // The name begins its own line, so that both complaints have the same place.
+  before = "counter n = 0 invariant i: n == 0 task t \{ enter \{"
+  name = each("n", "i", "t", "later", "nothing", "wait", "3", "")
+  after = "\n{name}) } } condition later: n > 0"
+  expect complaint("{before} n = waiting({after}") == complaint("{before} signal {after}")
+}
+
+test "a condition can't count its own sleepers, though what comes after it can" {
+  expect complaint("counter n = 0\ncondition full: waiting(full) >= 2")
+    == "2:25: `full` can't count its own sleepers"
+  expect complaint(
+    "condition c: 0 < 1 condition waiting: not (waiting(c) < 1 - waiting(\n waiting ))"
+  ) == "2:2: `waiting` can't count its own sleepers"
+
+  next = each("condition", "invariant")
+  expect complaint("condition c: 0 < 1 {next} d: waiting(c) == 0 task t \{ enter \{} }") == "none"
+}
+
+test "a count of sleepers is only a term, and starts at 0" {
+  start = "counter waiting = 1 condition c: waiting > 0\n"
+  expect complaint(start + `task t { enter { waiting(c) = 1 } }`)
+    == "2:25: expected `=`, `+=` or `-=`"
+  expect complaint(start + "invariant i: waiting(c > 0") == "2:24: expected `)`"
+  expect complaint(start + "invariant i: waiting(c) * 2") == "2:25: a sum has only `+` and `-`"
+  expect complaint(start + "invariant i: waiting(c) > 0") == "2:11: `i` is false at the start"
+}
+
+test "only a count that's read takes a place among the values, and counters may follow it" {
+  program = compile(`
+    counter a = 4 condition c: a > 0 condition d: waiting(c) > 0
+    counter b = 5 task t { enter { b = waiting(c) } }
+    `)
+
+  expect program.layout.initial_values == [4, 0, 5]
+  expect program.counter_names.keys() == [0, 2]
 }

@@ -1,6 +1,8 @@
 // The small parts of a monitor program's text: names, numbers, sums and tests.
 import scan
-import ./expression { Relation, Sum, Test }
+import ./counters { Condition }
+import ./expression { Counter, Relation, Sum, Test }
+import ./layout { Layout }
 
 const word_bytes = ascii_set_where(c => c is 'a'..='z' | 'A'..='Z' | '0'..='9' | '_')
 
@@ -27,10 +29,16 @@ pub table Kind | noun: Str {
   task         | "a task"
 }
 
-// A name's position is among the names of its kind.
+// A name's position is among the names of its kind, or for a counter, in the layout.
 data Declared { kind: Kind, position: Size }
 
-pub type Reader { input: scan.Scanner, lines: scan.LineIndex, names: Map<Text, Declared> }
+pub type Reader {
+  input: scan.Scanner,
+  lines: scan.LineIndex,
+  names: Map<Text, Declared>,
+  pub layout: Layout = Layout(),
+  defining: Condition? = none,  // This is the condition whose test is being read.
+}
 
 pub fn Reader.new(text: Str) -> Reader {
   Reader {
@@ -121,7 +129,7 @@ pub fn Reader.sum(edit self) -> Sum {
     match @input.skip_to_token() {
       some(byte) if byte.is_digit() => sum.constant += @number(is_negative)
       some(byte) if word_bytes.has(byte) => {
-        counter = @look_up(:counter)
+        counter = if @eat_waiting() { @tally() } else { @look_up(:counter) }
         if is_negative { sum.subtracted.push(counter) } else { sum.added.push(counter) }
       }
       else => fail @error("expected a number or a counter")
@@ -132,6 +140,33 @@ pub fn Reader.sum(edit self) -> Sum {
     is_negative = @eat("-")
     if not is_negative and not @eat("+") { return sum }
   }
+}
+
+// Reads `waiting(`. Without the parenthesis, that word is just a name.
+fn Reader.eat_waiting(edit self) -> Bool {
+  var ahead = copy @input
+  if not (ahead.eat_keyword("waiting", word_bytes) and ahead.eat_token("(")) { return false }
+  @input = ahead
+  true
+}
+
+// Reads the rest of `waiting(c)`.
+fn Reader.tally(edit self) -> Counter {
+  start = @mark()
+  condition = @look_up(:condition)
+  if condition == @defining {
+    fail @error_at(start, "`{@input.text_since(start)}` can't count its own sleepers")
+  }
+
+  @demand(")")
+  @layout.add_tally(condition)
+}
+
+pub fn Reader.condition_test(edit self, condition: Condition) -> Test {
+  @defining = condition
+  formula = @formula()
+  @defining = none
+  formula
 }
 
 // `not` binds most tightly, then `and`, and then `or`.
