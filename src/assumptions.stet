@@ -143,9 +143,10 @@ fn counters_read(tests: [Test]) -> List<List<Counter>> {
   tests.map(formula => formula.mask().list())
 }
 
-// Takes each step in turn. If it's an assignment by a task that's misled, returns the breach.
-pub fn Assumptions.observe(edit self, event: Event, run: ProofOnly<Run>) -> Breach? {
-  proved require run.has(event), @has_seen(run, event.step - 1)
+// Takes each step in turn, with the counters as it left them. If it's an assignment by a task
+// that's misled, returns the breach.
+pub fn Assumptions.observe(edit self, event: Event, values: [Int], run: ProofOnly<Run>) -> Breach? {
+  proved require run.has(event), @has_seen(run, event.step - 1), values == run.values(event.step)
   claim @has_seen(run, event.step), result == breach_at(run, event.step)
 
   proof run.step_is_orderly(event.step)
@@ -158,14 +159,13 @@ pub fn Assumptions.observe(edit self, event: Event, run: ProofOnly<Run>) -> Brea
   }
 
   @end_assumptions(event)
-  match event.action {
-    :passed(condition) | :woke(condition, :held) =>
-      @ledger.assume(event, condition, @condition_reads[condition])
-    :assigned(counter, value) => {
-      @values[counter] = value
-      @check_readers(counter, event)
-    }
-    else => {}
+  if event.action.target(@program.layout) is some(counter) {
+    @values[counter] = values[counter]
+    @check_readers(counter, event)
+  }
+
+  if event.action is :passed(condition) | :woke(condition, :held) {
+    @ledger.assume(event, condition, @condition_reads[condition])
   }
 
   breach
@@ -213,7 +213,7 @@ fn Assumptions.end_assumptions(edit self, event: Event) {
 }
 
 // These are the observer's tests and not the monitor's, so they don't count as rechecks.
-fn Assumptions.check_readers(edit self, counter: Counter, assignment: Event) {
+fn Assumptions.check_readers(edit self, counter: Counter, event: Event) {
   claim identical(@program, old @program), @values == old @values
   claim identical(@ledger.latest, old @ledger.latest)
   claim every task: Task {
@@ -221,7 +221,7 @@ fn Assumptions.check_readers(edit self, counter: Counter, assignment: Event) {
       @ledger.entry(task, condition) == broken_if(
         depends_on(@program, condition, counter) and not holds(@program, condition, @values),
         (old @ledger).entry(task, condition),
-        assignment,
+        event,
       )
     }
   }
@@ -232,13 +232,13 @@ fn Assumptions.check_readers(edit self, counter: Counter, assignment: Event) {
         @ledger.entry(task, other) == broken_if(
           @readers[counter][..at].has(other) and not holds(@program, other, @values),
           (old @ledger).entry(task, other),
-          assignment,
+          event,
         )
       }
     }
 
     if not @ledger.holders[condition].unbroken.is_empty() and not @is_met(condition) {
-      @ledger.holders[condition].break_all(assignment)
+      @ledger.holders[condition].break_all(event)
     }
   }
 }

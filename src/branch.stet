@@ -143,7 +143,7 @@ fn Branch.observe(edit self, event: Event, run: ProofOnly<Run>) -> Trouble? {
   claim if result is some(trouble) { shows_at(run, trouble, event.step) }
 
   proof breach_is_real(run, event.step)
-  breach = @assumptions.observe(event, run)
+  breach = @assumptions.observe(event, @machine.monitor.counters.values, run)
   if breach is not none or event.action is :woke(_, :ran_on) { return :broken_assumption }
   violation = violation_at(@program, event, @machine.monitor.counters.values)
   if violation is none { none } else { :broken_invariant }

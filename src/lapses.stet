@@ -6,6 +6,7 @@ part proofs/lapses
 import ./assumptions { Assumptions, Breach, breach_at, breach_is_found, breach_is_real, is_misled }
 import ./counters { Condition, Counters }
 import ./expression { is_true }
+import ./layout { Layout }
 import ./machine { Awakening, Event }
 import ./monitor { Task, Turn }
 import ./program { Program }
@@ -72,6 +73,7 @@ spec fn Lapse.is_no_later_than(self, other: Lapse) -> Bool {
 data Promise { signal: Event, broken_by: Event? = none }
 
 pub type Watch {
+  layout: read Layout,
   promises: List<Promise?>,     // A task has one from when it's signaled until it runs.
   unbroken: List<Deque<Task>>,  // For each condition, these are in the order that they'll run.
   assumptions: Assumptions,     // These take over once a task is past its wait.
@@ -95,7 +97,8 @@ pub type Watch {
 
 // It has been given the run's steps up to this one.
 pub spec fn Watch.has_seen(self, run: Run, step: Int) -> Bool {
-  @unbroken.size == run.program.tests.size
+  identical(@layout, run.program.layout)
+    and @unbroken.size == run.program.tests.size
     and @assumptions.has_seen(run, step)
     and @first == kept_lapse(run, :any_lapse, step)
     and @first_ran_on == kept_lapse(run, :ran_on, step)
@@ -104,6 +107,7 @@ pub spec fn Watch.has_seen(self, run: Run, step: Int) -> Bool {
 
 pub fn Watch.new(program: Program) -> Watch {
   Watch {
+    layout: program.layout,
     promises: List.filled(program.task_names.size, none),
     unbroken: List.filled(program.tests.size, Deque()),
     assumptions: Assumptions(program),
@@ -113,6 +117,7 @@ pub fn Watch.new(program: Program) -> Watch {
 // Takes each step in turn, with the counters as it left them.
 pub fn Watch.observe(edit self, event: Event, counters: Counters, run: ProofOnly<Run>) {
   proved require run.has(event), @has_seen(run, event.step - 1)
+  proved require counters.values == run.values(event.step)
   proved require every condition: Int {
     is_met(counters, condition) == run.is_met(condition, event.step)
   }
@@ -127,18 +132,22 @@ pub fn Watch.observe(edit self, event: Event, counters: Counters, run: ProofOnly
       @unbroken[condition].push_back(task)
       @check(condition, event, counters)
     }
-    :assigned(_, _) => for condition in 0..@unbroken.size {
-      invariant every task, was in old @promises {
+    :woke(condition, awakening) => @settle(condition, event, awakening)
+    else => {}
+  }
+
+  if event.action.target(@layout) is not none {
+    spec unchecked = @promises
+    for condition in 0..@unbroken.size {
+      invariant every task, was in unchecked {
         @promises[task] == checked(was, 0, condition, event, counters)
       }
 
       @check(condition, event, counters)
     }
-    :woke(condition, awakening) => @settle(condition, event, awakening)
-    else => {}
   }
 
-  if @assumptions.observe(event, run) is some(Breach { condition, wait, cause }) {
+  if @assumptions.observe(event, counters.values, run) is some(Breach { condition, wait, cause }) {
     lapse = Lapse { condition, start: wait, cause, end: event, ending: :assigned }
     keep_earlier(edit @first, lapse)
     keep_earlier(edit @first_ran_on, lapse)

@@ -115,3 +115,41 @@ test "an assignment to another counter isn't noticed, and doesn't end the assump
   expect not is_ann_misled("go = items")
   expect is_ann_misled("go = items; items -= 1")
 }
+
+test "a writer that goes to sleep breaks what a readied reader was promised" {
+  text = `
+    counter go = 0 condition can_write: 0 > 1 condition can_read: go > waiting(can_write)
+    task rita { enter { wait unless can_read } }
+    task cook { enter { go = 1; signal can_read } }
+    task will { enter { wait until can_write } }
+    `
+
+  lapse = summarize(compile(text), :signal_and_continue).first_lapse
+  expect lapse?.cause.action == :slept(0) and lapse?.ending == :woke(:ran_on)
+}
+
+// Ann gets past `served` while Bob is asleep, and sleeps while he's woken. Then she runs these
+// statements. Returns the step that misled her.
+fn loss_of_sleeper(statements: Str, discipline: Discipline) -> Event? {
+  text = """
+    counter items = 1 counter go = 0
+    condition open: go > 0 condition done: go > 1 condition quiet: waiting(open) == 0
+    condition served: items > 0 and waiting(open) > 0
+    task bob \{ enter \{ wait until open; go = 2; signal done } }
+    task ann \{ enter \{ wait until served; go = 1; signal open; wait until done; {statements} } }
+    """
+
+  summarize(compile(text), discipline).first_lapse?.cause
+}
+
+test "the step that takes a task out of a count can break an assumption past a wait" {
+  statements = each("", "go = waiting(open)", "if waiting(done) > 0 \{}") + " items -= 1"
+  expect loss_of_sleeper(statements, :handoff)?.action == :signaled(0, :handed_to(0))
+  expect loss_of_sleeper(statements, :signal_and_continue)?.action == :signaled(0, :readied(0))
+  expect loss_of_sleeper(statements, :automatic)?.action == :woke(0, :held)
+}
+
+test "a wait or an `if` that reads the same count ends the assumption" {
+  look = each("wait until quiet", "if waiting(open) > 0 \{}")
+  expect loss_of_sleeper("{look}; items -= 1", each(Discipline.all)) is none
+}

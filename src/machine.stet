@@ -1,6 +1,7 @@
 // Runs a program's tasks through a monitor, one step at a time.
 import ./counters { Condition }
 import ./expression { Counter, is_true, total }
+import ./layout { Layout }
 import ./monitor { Discipline, Monitor, Signaled, Sleeper, Task, Turn, is_among }
 import ./program { Address, Choice, Operation, Program }
 
@@ -20,6 +21,20 @@ pub type Action =
 
 // Steps are counted from 1.
 pub data Event { step: Int, task: Task, line: Int, action: Action }
+
+// The only counter or tally that this step may have changed.
+pub fn Action.target(self, layout: Layout) -> Counter? {
+  match self {
+    :assigned(counter, _) => counter
+    :slept(condition) | :woke(condition, _) | :signaled(condition, _) => layout.tally_of(condition)
+    :entered | :returned | :branched(_, _) | :passed(_) | :left => none
+  }
+}
+
+pub spec fn changes_at_most(target: Counter?, was: [Int], now: [Int]) -> Bool {
+  counter = target else return now == was
+  counter < was.size and now.size == was.size and now == was.with_item_at(counter, now[counter])
+}
 
 // The turn that this step promises to a sleeper, if it's a signal that wakes one.
 pub spec fn Action.promised_turn(self) -> Turn? {
@@ -79,6 +94,7 @@ pub type Machine {
 pub fn Machine.new(program: Program, discipline: Discipline) -> Machine {
   claim result.monitor.discipline == discipline, result.monitor.counters.tests == program.tests
   claim result.monitor.counters.values == program.layout.initial_values
+  claim identical(result.monitor.layout, program.layout)
   claim result.steps == 0, result.monitor.woken().size == 0, result.monitor.goes_to_entry()
 
   var contexts = program.starts.map(start => Context { at: start })
@@ -93,6 +109,7 @@ pub fn Machine.step(edit self, chosen: Task? = none) -> Event? {
   claim @monitor.discipline == old @monitor.discipline,
     @monitor.task_count == old @monitor.task_count
   claim @monitor.counters.tests == old @monitor.counters.tests
+  claim identical(@monitor.layout, old @monitor.layout)
 
   claim if succeeds and result is some(event) { event.step == @steps and @steps == old @steps + 1 }
 
@@ -136,6 +153,14 @@ pub fn Machine.step(edit self, chosen: Task? = none) -> Event? {
     } else {
       @monitor.layout.same_counters(old @monitor.counters.values, @monitor.counters.values)
     }
+  }
+
+  claim if succeeds and result is some(event) {
+    changes_at_most(
+      event.action.target(@monitor.layout),
+      old @monitor.counters.values,
+      @monitor.counters.values,
+    )
   }
 
   // Tasks wake in the order that they were signaled, and none does anything else first.

@@ -1,7 +1,7 @@
 // A program's whole run under one discipline and in one order, for claims to speak of. Nothing
 // stores a run: step n is whatever the real machine does on the nth call of `step`.
 import ./expression { is_true }
-import ./machine { Event, Machine, wakes_in_order }
+import ./machine { Event, Machine, changes_at_most, wakes_in_order }
 import ./monitor { Discipline, Task, Turn, may_have_turn }
 import ./order { Runner, next_name }
 import ./program { Program }
@@ -130,9 +130,11 @@ pub proof fn Run.step_is_orderly(self, step: Int) {
   }
 
   claim every condition: Int {
-    if @event(step) is some(event) and event.action is not :assigned(_, _) {
+    if @event(step) is some(event) and event.action.target(@program.layout) is none {
       @is_met(condition, step) == @is_met(condition, step - 1)
     }
+  } by {
+    @values_follow(step)
   }
 
   claim every task: Task { @woken(step).count(turn => turn.task == task) <= 1 } by {
@@ -142,12 +144,24 @@ pub proof fn Run.step_is_orderly(self, step: Int) {
 
 pub proof fn Run.values_follow(self, step: Int) {
   require @event(step) is not none
-  claim if @event(step)?.action is some(:assigned(counter, value)) {
-    counter < @values(step - 1).size
-      and @values(step) == @values(step - 1).with_item_at(counter, value)
-  } else {
-    @values(step) == @values(step - 1)
+  claim if @event(step) is some(event) {
+    changes_at_most(event.action.target(@program.layout), @values(step - 1), @values(step))
   }
+
+  @keeps_its_tests(step - 1)
+}
+
+// Wherever the program reads `waiting(c)`, it gets the number of tasks that are asleep on c.
+pub proof fn Run.counts_its_sleepers(self, step: Int) {
+  claim if @stage(step) is some(stage) {
+    every condition, queue in stage.machine.monitor.sleepers {
+      if @program.layout.tally_of(condition) is some(tally) {
+        @values(step).get(tally) == queue.size
+      }
+    }
+  }
+
+  @keeps_its_tests(step)
 }
 
 pub proof fn Run.wait_ends_when_met(self, step: Int) {
@@ -161,6 +175,7 @@ pub proof fn Run.wait_ends_when_met(self, step: Int) {
 proof fn Run.keeps_its_tests(self, step: Int) {
   decreases step
   claim if @stage(step) is some(stage) { stage.machine.monitor.counters.tests == @program.tests }
+  claim if @stage(step) is some(stage) { identical(stage.machine.monitor.layout, @program.layout) }
 
   if step > 0 { @keeps_its_tests(step - 1) }
 }

@@ -69,8 +69,8 @@ spec fn open_assumption(run: Run, task: Int, counter: Counter, step: Int) -> Ass
   }
 
   kept = try unless_ended(run.program, open_assumption(run, task, counter, step - 1), task, event)
-  is_false = event.action is :assigned(assigned, _)
-    and depends_on(run.program, kept.condition, assigned)
+  is_false = event.action.target(run.program.layout) is some(target)
+    and depends_on(run.program, kept.condition, target)
     and not run.is_met(kept.condition, step)
   broken_if(is_false, kept, event)
 }
@@ -90,14 +90,17 @@ pub spec fn breach_at(run: Run, step: Int) -> Breach? {
 proof fn only_its_counters_change_it(run: Run, condition: Condition, step: Int) {
   require run.event(step) is not none
   claim if run.is_met(condition, step) != run.is_met(condition, step - 1) {
-    run.event(step)?.action is some(:assigned(counter, _))
+    run.event(step) is some(event)
+      and event.action.target(run.program.layout) is some(counter)
       and depends_on(run.program, condition, counter)
   }
 
-  if run.event(step)?.action is some(:assigned(counter, value))
+  run.values_follow(step)
+  if run.event(step) is some(event)
+      and event.action.target(run.program.layout) is some(counter)
       and run.program.tests.get(condition) is some(formula)
       and not reads(formula, counter) {
-    unread_counter_is_ignored(formula, run.values(step - 1), counter, value)
+    unread_counter_is_ignored(formula, run.values(step - 1), counter, run.values(step)[counter])
   }
 }
 
