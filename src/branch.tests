@@ -7,8 +7,14 @@ test "each turn has the plain model's choices and troubles" (
   has_several_waits: Bool,
   discipline: Discipline,
 ) {
-  plain = if has_several_waits { Sketch.with_several_waits(seed) } else { Sketch(seed) }
-  drawn = plain.with_invariants(seed)
+  has_counts = each(false, true)
+  plain = if has_several_waits {
+    Sketch.with_several_waits(seed, has_counts)
+  } else {
+    Sketch(seed, has_counts)
+  }
+
+  drawn = plain.with_invariants(seed, has_counts)
   history = model.history(drawn, discipline, drawn.made_up_order(seed))
   troubles = model.all_troubles(drawn, history)
   turns = history.forks.map(fork => fork.task)

@@ -3,7 +3,7 @@ import ./program { compile }
 import ./sketch { Sketch }
 
 test "the first difference is where the plain model's queues first differ" (seed: u64) {
-  drawn = Sketch(seed)
+  drawn = Sketch(seed, has_counts: each(false, true))
   histories = Discipline.all.map(discipline => model.history(drawn, discipline))
   if histories.any(history => history.overflow is not none) { return }  // There's no report.
 

@@ -17,7 +17,13 @@ fn found(lapse: Lapse) -> Found {
 
 test "the first lapse is the earliest in the plain model's history" {
   seed = u64(each(0..300))
-  drawn = if each(false, true) { Sketch.with_several_waits(seed) } else { Sketch(seed) }
+  has_counts = each(false, true)
+  drawn = if each(false, true) {
+    Sketch.with_several_waits(seed, has_counts)
+  } else {
+    Sketch(seed, has_counts)
+  }
+
   discipline = each(Discipline.all)
   history = model.history(drawn, discipline)
   if history.overflow is not none { return }  // Such a run has no summary.
@@ -152,4 +158,21 @@ test "the step that takes a task out of a count can break an assumption past a w
 test "a wait or an `if` that reads the same count ends the assumption" {
   look = each("wait until quiet", "if waiting(open) > 0 \{}")
   expect loss_of_sleeper("{look}; items -= 1", each(Discipline.all)) is none
+}
+
+// These are rare among the made-up programs, so it looks through many for them.
+test "each kind of assumption that the plain model loses to a count of sleepers is found" {
+  var endings = List<Ending>()
+  for seed in 0..2000 {
+    drawn = Sketch.with_several_waits(u64(seed), has_counts: true)
+    history = model.history(drawn, :signal_and_continue)
+    first = model.all_lapses(drawn, history.frames).first() else continue
+    if first.cause == first.start or first.cause.action is :assigned(_, _) { continue }
+
+    expect summarize(compile(drawn.source()), :signal_and_continue).first_lapse == first
+    endings.push(first.ending)
+  }
+
+  expect endings.count(ending => ending is :assigned) >= 10
+  expect endings.count(ending => ending is :woke(_)) >= 10
 }

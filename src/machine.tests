@@ -1,6 +1,6 @@
 import ./model
 import ./program { compile }
-import ./sketch { Sketch }
+import ./sketch { Sketch, counter_count }
 
 const item = "counter items = 0; condition filled: items > 0\n"
 
@@ -68,18 +68,21 @@ test "a counter that would overflow ends the run" {
 }
 
 test "every step and every queue agrees with the plain model" (seed: u64, discipline: Discipline) {
-  drawn = Sketch(seed)
+  drawn = Sketch(seed, has_counts: each(false, true))
   compiled = compile(drawn.source())
   var machine = Machine(compiled, discipline)
   history = model.history(drawn, discipline)
   for frame in history.frames {
     expect machine.step() == frame.event
-    expect machine.monitor.counters.values == frame.state.values
+    expect machine.monitor.counters.values[..counter_count] == frame.state.values
     expect machine.monitor.entry.map(turn => turn.task) == frame.state.entry
     expect machine.monitor.urgent.map(task => task) == frame.state.urgent
     for condition, queue in machine.monitor.sleepers {
       naps = frame.state.naps.filter(nap => nap.condition == condition)
       expect queue.map(sleeper => sleeper.task) == naps.map(nap => nap.task)
+      if compiled.layout.tally_of(condition) is some(tally) {
+        expect machine.monitor.counters.values[tally] == naps.size
+      }
     }
   }
 
@@ -88,4 +91,15 @@ test "every step and every queue agrees with the plain model" (seed: u64, discip
   } else {
     expect machine.step() is none
   }
+}
+
+test "automatic rechecking notices a change in a count of sleepers, with no assignment" {
+  text = `
+    condition called: waiting(filled) > 0 condition quiet: waiting(called) == 0
+    task cook { enter { wait until called } }
+    task porter { enter { wait until quiet } }
+    task ann { enter { wait until filled } }
+    `
+
+  expect awakenings(text, :automatic) == [(0, :held), (1, :held)]
 }

@@ -164,8 +164,14 @@ test "all that's printed for a made-up program agrees with the plain model" (
   seed: u64,
   has_several_waits: Bool,
 ) with scenarios {
-  plain = if has_several_waits { Sketch.with_several_waits(seed) } else { Sketch(seed) }
-  drawn = plain.with_invariants(seed)
+  has_counts = each(false, true)
+  plain = if has_several_waits {
+    Sketch.with_several_waits(seed, has_counts)
+  } else {
+    Sketch(seed, has_counts)
+  }
+
+  drawn = plain.with_invariants(seed, has_counts)
   with_tool(() => {
     expect run_command("--trace", input: drawn.source()) == printout.with_trace(drawn)
   })
@@ -483,8 +489,14 @@ test "all that's printed for a made-up order agrees with the plain model" (
   order_seed: u64,
   has_several_waits: Bool,
 ) with scenarios {
-  plain = if has_several_waits { Sketch.with_several_waits(seed) } else { Sketch(seed) }
-  drawn = plain.with_invariants(seed)
+  has_counts = each(false, true)
+  plain = if has_several_waits {
+    Sketch.with_several_waits(seed, has_counts)
+  } else {
+    Sketch(seed, has_counts)
+  }
+
+  drawn = plain.with_invariants(seed, has_counts)
   turns = drawn.made_up_order(order_seed)
   names = turns.map(task => "t{task}").join(",")
   with_tool(() => {

@@ -5,7 +5,7 @@ import ./invariants { Violation }
 import ./lapses { Lapse }
 import ./machine { Action, Event, Overflow }
 import ./monitor { Discipline }
-import ./sketch { Deed, Formula, Sketch, Statement, Term, condition_count, counter_count }
+import ./sketch { Deed, Formula, Operand, Sketch, Statement, Term, condition_count, counter_count }
 import ./summary { Totals }
 
 pub data Nap { task: Size, condition: Size, since: Int }
@@ -50,7 +50,7 @@ type Model {
   state: State,
   chores: List<List<Chore>>,
   order: List<Size>,  // These are the names that haven't been used up.
-  changed: List<Size> = [],
+  changed: List<Operand> = [],
   history: History = History {},
 }
 
@@ -109,7 +109,7 @@ pub fn all_troubles(sketch: Sketch, run: History) -> List<(Trouble, Int)> {
   end = run.end().state
   if run.overflow is some(overflow) {
     found.push((:overflow, overflow.step))
-  } else if end.naps.any(nap => holds(sketch.conditions[nap.condition], end.values)) {
+  } else if end.naps.any(nap => holds(sketch.conditions[nap.condition], end)) {
     found.push((:lost_wakeup, run.frames.size))
   } else if end.naps.size > 0 {
     found.push((:asleep_forever, run.frames.size))
@@ -129,9 +129,7 @@ pub fn all_violations(sketch: Sketch, frames: [Frame]) -> List<Violation> {
   for frame in frames {
     if frame.state.inside == frame.event.task { continue }
     for broken, formula in sketch.invariants {
-      if not holds(formula, frame.state.values) {
-        found.push(Violation { broken, event: frame.event })
-      }
+      if not holds(formula, frame.state) { found.push(Violation { broken, event: frame.event }) }
     }
   }
 
@@ -155,8 +153,7 @@ fn lapses_before_waking(sketch: Sketch, frames: [Frame]) -> List<Lapse> {
     wakeup = frames[end].event
     :woke(_, awakening) = wakeup.action else panic("a signaled task's next step is to wake")
     formula = sketch.conditions[condition]
-    broken =
-      frames[start..end].first_where(later => not holds(formula, later.state.values)) else continue
+    broken = frames[start..end].first_where(later => not holds(formula, later.state)) else continue
     found.push(Lapse {
       condition,
       start: frame.event,
@@ -180,9 +177,9 @@ fn lapses_after_waiting(sketch: Sketch, frames: [Frame]) -> List<Lapse> {
     }) else continue
 
     if later[end].event.action is not :assigned(_, _) { continue }
-    if holds(formula, frames[start + end].state.values) { continue }
+    if holds(formula, frames[start + end].state) { continue }
 
-    broken = later.first_where(other => not holds(formula, other.state.values))
+    broken = later.first_where(other => not holds(formula, other.state))
       else panic("it was false just before the assignment")
     found.push(Lapse {
       condition,
@@ -199,27 +196,27 @@ fn lapses_after_waiting(sketch: Sketch, frames: [Frame]) -> List<Lapse> {
 fn ends_assumption(sketch: Sketch, action: Action, assumed: Formula) -> Bool {
   match action {
     :left => true
-    :assigned(counter, _) => names(assumed, counter)
-    :branched(choice, _) => share_a_counter(assumed, sketch.choices[choice])
+    :assigned(counter, _) => names(assumed, :counter(counter))
+    :branched(choice, _) => share_a_reading(assumed, sketch.choices[choice])
     :passed(condition) | :slept(condition) | :woke(condition, _) =>
-      share_a_counter(assumed, sketch.conditions[condition])
+      share_a_reading(assumed, sketch.conditions[condition])
     :entered | :returned | :signaled(_, _) => false
   }
 }
 
-fn share_a_counter(one: Formula, other: Formula) -> Bool {
-  List
-    .filled_by(counter_count, at => Size(at))
-    .any(counter => names(one, counter) and names(other, counter))
+fn share_a_reading(one: Formula, other: Formula) -> Bool {
+  counters = List.filled_by(counter_count, at => Operand.counter(at))
+  counts = List.filled_by(condition_count, at => Operand.waiting(at))
+  (counters + counts).any(operand => names(one, operand) and names(other, operand))
 }
 
-pub fn holds(formula: Formula, values: [Int]) -> Bool {
+pub fn holds(formula: Formula, state: State) -> Bool {
   match formula {
-    :all_of(parts) => parts.all(part => holds(part, values))
-    :one_of(parts) => parts.any(part => holds(part, values))
-    :opposite(inner) => not holds(inner, values)
+    :all_of(parts) => parts.all(part => holds(part, state))
+    :one_of(parts) => parts.any(part => holds(part, state))
+    :opposite(inner) => not holds(inner, state)
     :compare(left_terms, comparison, right_terms) => {
-      (left, right) = (worth(left_terms, values), worth(right_terms, values))
+      (left, right) = (worth(left_terms, state), worth(right_terms, state))
       match comparison {
         :equal => left == right
         :unequal => left != right
@@ -232,22 +229,23 @@ pub fn holds(formula: Formula, values: [Int]) -> Bool {
   }
 }
 
-fn worth(terms: [Term], values: [Int]) -> i128 {
+fn worth(terms: [Term], state: State) -> i128 {
   terms.sum(term => {
     amount: i128 = match term.operand {
       :number(number) => number
-      :counter(counter) => values[counter]
+      :counter(counter) => state.values[counter]
+      :waiting(condition) => state.naps.count(nap => nap.condition == condition)
     }
 
     if term.is_negative { -amount } else { amount }
   })
 }
 
-fn names(formula: Formula, counter: Size) -> Bool {
+fn names(formula: Formula, operand: Operand) -> Bool {
   match formula {
-    :all_of(parts) | :one_of(parts) => parts.any(part => names(part, counter))
-    :opposite(inner) => names(inner, counter)
-    :compare(left, _, right) => (left + right).any(term => term.operand == :counter(counter))
+    :all_of(parts) | :one_of(parts) => parts.any(part => names(part, operand))
+    :opposite(inner) => names(inner, operand)
+    :compare(left, _, right) => (left + right).any(term => term.operand == operand)
   }
 }
 
@@ -264,14 +262,13 @@ fn unrolled(block: [Statement]) -> List<Chore> {
   chores
 }
 
-fn Model.is_met(self, condition: Size) -> Bool {
-  holds(@sketch.conditions[condition], @state.values)
-}
+fn Model.is_met(self, condition: Size) -> Bool { holds(@sketch.conditions[condition], @state) }
 
 fn Model.choose_next(edit self) -> Size? {
   if @discipline is :automatic {
     @count_rechecks()
     if @state.naps.find_where(nap => @is_met(nap.condition)) is some(at) {
+      @changed.push(:waiting(@state.naps[at].condition))
       return @state.naps.remove(at).task
     }
   }
@@ -292,7 +289,7 @@ fn Model.count_rechecks(edit self) {
   for condition in 0..condition_count {
     if not @state.naps.any(nap => nap.condition == condition) { continue }
     formula = @sketch.conditions[condition]
-    is_affected = @changed.any(counter => names(formula, counter))
+    is_affected = @changed.any(operand => names(formula, operand))
     if is_affected { @history.rechecks_made += 1 } else { @history.rechecks_skipped += 1 }
   }
 
@@ -307,12 +304,12 @@ fn Model.act(edit self, task: Size, line: Int, work: Work) -> Action {
     }
     :run(:rounds(_, _)) => panic("loops are unrolled")
     :run(:choose(choice, first, second)) => {
-      answer = holds(@sketch.choices[choice], @state.values)
+      answer = holds(@sketch.choices[choice], @state)
       @chores[task] = unrolled(if answer { first } else { second }) + @chores[task]
       :branched(choice, answer)
     }
     :run(:assign(counter, store, terms)) => {
-      (before, amount) = (@state.values[counter], worth(terms, @state.values))
+      (before, amount) = (@state.values[counter], worth(terms, @state))
       exact: i128 = match store {
         :set => amount
         :add => before + amount
@@ -321,7 +318,7 @@ fn Model.act(edit self, task: Size, line: Int, work: Work) -> Action {
 
       value = Int.of(exact) else fail TooLarge { counter }
       @state.values[counter] = value
-      if value != before { @changed.push(counter) }
+      if value != before { @changed.push(:counter(counter)) }
       :assigned(counter, value)
     }
     :run(:wait(condition, retests)) => {
@@ -361,6 +358,7 @@ fn Model.naps_on(self, condition: Size) -> List<Nap> {
 
 fn Model.nap(edit self, task: Size, line: Int, condition: Size, retests: Bool) {
   @state.naps.push(Nap { task, condition, since: @history.frames.size })
+  @changed.push(:waiting(condition))
   @state.inside = none
   @chores[task].insert(0, Chore { line, work: :wake(condition, retests) })
 }
@@ -374,6 +372,7 @@ fn Model.rouse(edit self, task: Size, line: Int, condition: Size, naps: List<Nap
   }
 
   @state.naps.retain(nap => nap != first)
+  @changed.push(:waiting(condition))
   if @discipline is :signal_and_continue {
     @state.entry.push(first.task)
     return :signaled(condition, :readied(first.task))

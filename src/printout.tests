@@ -172,7 +172,7 @@ fn asleep_forever(sketch: Sketch, runs: [History]) -> Text {
     for condition, formula in sketch.conditions {
       names = sleepers(run.end(), condition).join(", ")
       if names.is_empty() { continue }
-      is_true = model.holds(formula, run.end().state.values)
+      is_true = model.holds(formula, run.end().state)
       verdict = if is_true { "true: a wakeup was lost" } else { "false" }
       text.add("  {titles[at]}: {names} on c{condition}, which is {verdict}\n")
     }

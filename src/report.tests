@@ -224,3 +224,15 @@ test "when one step breaks both kinds of assumption, the one that ends first is 
       automatic: none
     """
 }
+
+test "a count of sleepers has no row, even between two counters" {
+  output = report(compile(`
+    counter a = 0 condition c: a > 0 condition d: waiting(c) > 0 counter b = 5
+    task ann { enter { wait until c } }
+    task bob { enter { b += waiting(c); signal c } }
+    `))
+
+  rows = output.lines().map(line => line.words().list().join(" "))
+  expect rows.filter(line => line.starts_with("value of") or line.starts_with("final"))
+    == ["value of a 0 0 0", "value of b 6 6 6", "final a 0 0 0", "final b 6 6 6"]
+}

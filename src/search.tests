@@ -33,7 +33,7 @@ test "the search finds what trying each order on the plain model does" (
   seed: u64,
   discipline: Discipline,
 ) {
-  drawn = Sketch.small(seed)
+  drawn = Sketch.small(seed, has_counts: each(false, true))
   expect search(compile(drawn.source()), discipline)
     == Survey { findings: best_findings(drawn, discipline) }
 }
@@ -110,8 +110,14 @@ test "each order that's found shows its trouble when it's replayed" (
   has_several_waits: Bool,
   discipline: Discipline,
 ) {
-  plain = if has_several_waits { Sketch.with_several_waits(seed) } else { Sketch(seed) }
-  program = compile(plain.with_invariants(seed).source())
+  has_counts = each(false, true)
+  plain = if has_several_waits {
+    Sketch.with_several_waits(seed, has_counts)
+  } else {
+    Sketch(seed, has_counts)
+  }
+
+  program = compile(plain.with_invariants(seed, has_counts).source())
   for found in search(program, discipline, Limits { work: 10_000_000 }).findings {
     // A later overflow still costs the report.
     summary = summarize(program, discipline, found.order) catch _ { continue }

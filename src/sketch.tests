@@ -1,11 +1,11 @@
 // Makes up small programs in which tasks often get in each other's way, and writes them as text.
 import random
-import ./model { holds }
+import ./model { State, holds }
 
 pub const counter_count = 3
 pub const condition_count = 3
 
-pub type Operand = number(Int) | counter(Size)
+pub type Operand = number(Int) | counter(Size) | waiting(condition: Size)
 pub data Term { is_negative: Bool = false, operand: Operand }
 
 pub table Comparison | sign: Str {
@@ -53,17 +53,19 @@ pub data Sketch {
 
 type Artist {
   rng: random.Rng,
+  has_counts: Bool,                   // Its sums may have `waiting(c)`.
+  countable: Size = condition_count,  // This many conditions are declared above.
   task_count: Size = 0,
   choices: List<Formula> = [],
   line: Int = counter_count + condition_count + 1,
 }
 
-pub fn Sketch.new(seed: u64) -> Sketch {
-  var artist = Artist { rng: random.new(seed) }
+pub fn Sketch.new(seed: u64, has_counts: Bool = false) -> Sketch {
+  var artist = Artist { rng: random.new(seed), has_counts }
   team_count = artist.rng.between(2, 9)
   Sketch {
     values: List.filled_by(counter_count, _ => artist.initial_value()),
-    conditions: List.filled_by(condition_count, _ => artist.formula(0)),
+    conditions: artist.conditions(are_flags: false),
     teams: List.filled_by(team_count, _ => artist.team()),
     choices: artist.choices,
   }
@@ -71,20 +73,20 @@ pub fn Sketch.new(seed: u64) -> Sketch {
 
 // In most made-up programs the conditions share counters, so each wait ends what the last one let a
 // task assume. In these they're mostly apart, and tasks often wait for one while assuming another.
-pub fn Sketch.with_several_waits(seed: u64) -> Sketch {
-  var artist = Artist { rng: random.new(seed) }
+pub fn Sketch.with_several_waits(seed: u64, has_counts: Bool = false) -> Sketch {
+  var artist = Artist { rng: random.new(seed), has_counts }
   team_count = artist.rng.between(4, 9)
   Sketch {
     values: List.filled(counter_count, 1),
-    conditions: List.filled_by(condition_count, counter => artist.flag_test(counter)),
+    conditions: artist.conditions(are_flags: true),
     teams: List.filled_by(team_count, _ => artist.waiting_team()),
     choices: artist.choices,
   }
 }
 
 // These have few enough orders to try one by one: three or four tasks, which enter once or twice.
-pub fn Sketch.small(seed: u64) -> Sketch {
-  var artist = Artist { rng: random.new(seed) }
+pub fn Sketch.small(seed: u64, has_counts: Bool = false) -> Sketch {
+  var artist = Artist { rng: random.new(seed), has_counts }
   plans: List<List<(Size, Int)>> = [
     [(1, 1), (1, 1), (1, 1), (1, 1)],
     [(2, 1), (1, 2)],
@@ -98,10 +100,10 @@ pub fn Sketch.small(seed: u64) -> Sketch {
     } else {
       artist.initial_value()
     }),
-    conditions: List.filled_by(condition_count, counter => artist.flag_test(counter)),
+    conditions: artist.conditions(are_flags: true),
     teams: plan.map(((size, rounds)) => artist.small_team(size, rounds)),
     choices: artist.choices,
-  }.with_invariants(seed)
+  }.with_invariants(seed, has_counts)
 }
 
 fn Artist.small_team(edit self, size: Size, rounds: Int) -> Team {
@@ -112,12 +114,13 @@ fn Artist.small_team(edit self, size: Size, rounds: Int) -> Team {
 }
 
 // Adds up to three invariants, which are true at the start.
-pub fn Sketch.with_invariants(self, seed: u64) -> Sketch {
-  var artist = Artist { rng: random.new(~seed) }
+pub fn Sketch.with_invariants(self, seed: u64, has_counts: Bool = false) -> Sketch {
+  var artist = Artist { rng: random.new(~seed), has_counts }
+  start = State { entry: [], values: @values }
   count = artist.rng.below(4)
   invariants = List<Formula>.filled_by(count, _ => {
     formula = artist.formula(0)
-    if holds(formula, @values) { formula } else { :opposite(formula) }
+    if holds(formula, start) { formula } else { :opposite(formula) }
   })
 
   Sketch { ..self, invariants }
@@ -131,9 +134,28 @@ pub fn Sketch.made_up_order(self, seed: u64) -> List<Size> {
   List.filled_by(size, _ => tasks[rng.below(tasks.size)])
 }
 
+fn Artist.conditions(edit self, are_flags: Bool) -> List<Formula> {
+  formulas = List.filled_by(condition_count, condition => {
+    @countable = condition
+    if are_flags { @flag_test(condition) } else { @formula(0) }
+  })
+
+  @countable = condition_count
+  formulas
+}
+
 fn Artist.flag_test(edit self, counter: Size) -> Formula {
   is_set: Formula =
     :compare([Term { operand: :counter(counter) }], :greater, [Term { operand: :number(0) }])
+
+  // This reads the flag, but only the sleepers decide it, so they're what breaks an assumption.
+  if @has_counts and @countable > 0 {
+    (flag, count) =
+      (Term { operand: :counter(counter) }, Term { operand: :waiting(@rng.below(@countable)) })
+    comparison: Comparison = if @rng.below(2) == 0 { :unequal } else { :at_most }
+    return :compare([flag, count], comparison, [flag, Term { operand: :number(@rng.below(3)) }])
+  }
+
   if @rng.below(5) == 0 { :one_of([is_set, @formula(2)]) } else { is_set }
 }
 
@@ -146,12 +168,24 @@ fn Artist.waiting_team(edit self) -> Team {
 
 // A task waits for some flags and lowers them. Then it raises one, so that others can go on.
 fn Artist.waiting_plan(edit self) -> List<Deed> {
+  if @has_counts { return @counting_plan() }
   flag_count = @rng.below(4)
   flags = List.filled_by(flag_count, _ => Size(@rng.below(condition_count)))
   raised = @rng.below(condition_count)
   flags.map(flag => Deed.wait(flag, @rng.below(6) > 0))
     + flags.map(flag => set_flag(flag, 0))
     + [set_flag(raised, 1), Deed.broadcast(raised)]
+}
+
+// Some tasks queue at the first flag, while they assume a condition that counts sleepers. Others
+// raise that flag, and wake them.
+fn Artist.counting_plan(edit self) -> List<Deed> {
+  flag = Size(1 + @rng.below(condition_count - 1))
+  match @rng.below(6) {
+    0 => [set_flag(0, 1), :signal(0), :signal(flag)]
+    1 => [set_flag(0, 1), :broadcast(0), :broadcast(flag)]
+    else => [:wait(flag, @rng.below(2) == 0), :wait(0, true), set_flag(flag, 0), set_flag(0, 0)]
+  }
 }
 
 fn Artist.waiting_block(edit self, plan: [Deed]) -> List<Statement> {
@@ -207,6 +241,10 @@ fn Artist.sum(edit self, first: Operand) -> List<Term> {
 }
 
 fn Artist.operand(edit self) -> Operand {
+  if @has_counts and @countable > 0 and @rng.below(2) == 0 {
+    return :waiting(@favorite(@countable))
+  }
+
   if @rng.below(4) == 0 { :counter(@favorite(counter_count)) } else { :number(@rng.below(3)) }
 }
 
@@ -342,6 +380,7 @@ fn sum_source(terms: [Term]) -> Text {
     match term.operand {
       :number(number) => "{sign} {number}"
       :counter(counter) => "{sign} n{counter}"
+      :waiting(condition) => "{sign} waiting(c{condition})"
     }
   })
 

@@ -1,14 +1,14 @@
 import ./machine { Awakening }
 import ./model { History }
 import ./program { compile }
-import ./sketch { Sketch }
+import ./sketch { Sketch, counter_count }
 
 fn count_wakeups(history: History, kind: Awakening) -> Int {
   history.frames.count(frame => frame.event.action is :woke(_, awakening) and awakening == kind)
 }
 
 test "the totals agree with the plain model" (seed: u64, discipline: Discipline) {
-  drawn = Sketch(seed)
+  drawn = Sketch(seed, has_counts: each(false, true))
   history = model.history(drawn, discipline)
   compiled = compile(drawn.source())
   if history.overflow is not none {
@@ -20,11 +20,11 @@ test "the totals agree with the plain model" (seed: u64, discipline: Discipline)
   expect summary.totals == history.totals()
 
   end = history.end().state
-  expect summary.values == end.values
+  expect summary.values[..counter_count] == end.values
   groups = List.filled_by(drawn.conditions.size, condition => Stranded {
     condition,
     tasks: end.naps.filter(nap => nap.condition == condition).map(nap => nap.task),
-    is_true: model.holds(drawn.conditions[condition], end.values),
+    is_true: model.holds(drawn.conditions[condition], end),
   })
 
   expect summary.stranded == groups.filter(group => not group.tasks.is_empty())
