@@ -47,6 +47,9 @@ pub fn Counters.new(values: [Int], tests: [Test]) -> Counters {
 pub fn Counters.set(edit self, counter: Counter, value: Int) {
   require counter < @values.size
   claim @values == (old @values).with_item_at(counter, value), @tests == old @tests
+  claim every formula in @tests {
+    if not reads(formula, counter) { is_true(formula, @values) == is_true(formula, old @values) }
+  }
 
   if @values[counter] == value { return }
 

@@ -277,7 +277,7 @@ pub fn Monitor.dispatch(edit self, chosen: Task? = none) -> Turn? {
   claim every condition in 0..@sleepers.size {
     if @discipline is :automatic
         and (old @sleepers)[condition].items().first() is some(eligible)
-        and is_true(@counters.tests[condition], @counters.values) {
+        and is_true(@counters.tests[condition], old @counters.values) {
       result is some(turn)
         and turn.reason is :woken(served)
         and served < @sleepers.size
