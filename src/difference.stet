@@ -44,6 +44,7 @@ pub fn first_difference(program: Program, order: [Task] = []) -> Difference? {
   var runners = Discipline.all.map(discipline => Runner(program, discipline, order))
   var events = List<Event?>.filled(runners.size, none), step = 0
   loop {
+    // Each runner has taken its own discipline's steps so far.
     invariant step >= 0, runners.size == 3, events.size == 3
     invariant step == 0 or every event in events { event is not none }
     invariant every column in 0..3 {
@@ -55,6 +56,7 @@ pub fn first_difference(program: Program, order: [Task] = []) -> Difference? {
 
     step += 1
     for at, edit runner in runners {
+      // Those to the left of this one have taken the new step.
       invariant every column in 0..3 {
         is_at(
           program,

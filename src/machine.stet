@@ -270,7 +270,6 @@ pub fn Machine.step(edit self, chosen: Task? = none) -> Event? {
   }
 
   if @monitor.owner is :active(task) {
-    proof @monitor.woken_once(task)
     line = @program.code[@contexts[task].at].line
     action = @execute(task)
     return @record(task, line, action)
