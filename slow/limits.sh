@@ -85,6 +85,16 @@ expect_to_give_up 'two tasks that wake each other' '
   print "task a { enter { '"$forever"' { wait until even; n = 1; signal odd } } }"
   print "task b { enter { '"$forever"' { wait until odd; n = 0; signal even } } }"'
 
+expect_to_give_up 'a long condition that is tested at each sleep and wakeup' '
+  print "counter n = 0  condition even: n == 0  condition odd: n == 1"
+  print "condition c: 0 < 1"; times(30000, "and waiting(even) + waiting(odd) > -@")
+  print "task a { enter { wait until c; '"$forever"' { wait until even; n = 1; signal odd } } }"
+  print "task b { enter { '"$forever"' { wait until odd; n = 0; signal even } } }"'
+
+expect_to_give_up 'many counts of sleepers' '
+  times(20000, "condition c@: 0 > 1"); print "invariant i: 0 == 0"; times(20000, "+ waiting(c@)")
+  print "counter n = 0"; times(4, "task t@ { repeat 9 { enter { n = n + n + n + n + @ } } }")'
+
 expect_to_give_up 'trouble at the end of a long order' '
   print "counter n = 0  invariant small: n < 3500000"
   printf "task t"; for (i = 0; i < 60; i++) printf "o"

@@ -1,5 +1,5 @@
 #!/bin/sh
-# Runs a long program, two crowded ones, a wide one, a deep one and a long order through $PROGRAM.
+# Runs a long program, three crowded ones, a wide one, a deep one and a long order through $PROGRAM.
 set -eu
 
 # Checks a row of the report in the file out, whatever its spacing.
@@ -32,6 +32,15 @@ awk 'BEGIN {
 for discipline in handoff continue automatic; do
   expect_row "$discipline: t1 assumes filled, which stops being true at step 300002"
 done
+
+# 100,000 tasks are counted as they sleep, and each assumes a condition that reads the count.
+awk 'BEGIN {
+  printf "counter n = 0  condition ready: n > 0  condition room: waiting(ready) < 100000  task t0"
+  for (i = 1; i < 100000; i++) printf ", t%d", i
+  print " { enter { wait until room; wait until ready } }"
+  print "task cook { enter { n = waiting(ready); broadcast ready; n += waiting(ready) } }"
+}' | "$PROGRAM" > out
+expect_row 'final n 100000 100000 200000'
 
 # Each of 1,000 tasks has its own counter and wakes the next, so each wakeup needs just one recheck.
 awk 'BEGIN {
