@@ -123,7 +123,7 @@ Each discipline gets 30 billion units of work and 900 MB. Both are estimated fro
 the high side, so the output is the same on every machine (src/budget.stet). For a small program,
 that's a few million turns or some tens of millions of steps, with about 150,000 unfinished runs
 held at once. Five philosophers can eat four times each, but not five. A larger program gets fewer.
-The slowest search that was measured took about 20 seconds in all, and the largest 600 MB.
+The slowest search that was measured took about 30 seconds in all, and the largest 700 MB.
 
 At the limit, a discipline prints what it found, and a line such as `gave up after 12 turns`. Every
 order of up to that many turns was tried.
@@ -171,15 +171,37 @@ A sum has numbers, counters, `+` and `-`, and is stored with `=`, `+=` or `-=`. 
 with `==`, `!=`, `<`, `<=`, `>` or `>=`, and joins comparisons with `not`, `and`, `or` and
 parentheses. Declare a name before you use it. Line breaks are free, and a statement may end in `;`.
 
+### Counting sleepers
+`waiting(can_write)` is the number of tasks that are asleep on the condition `can_write` at that
+moment. Any sum may add or subtract it, in an assignment, an `if`, a condition or an invariant.
+Reading it takes no step.
+
+    condition can_write: writers == 0 and readers == 0
+    condition can_read: writers == 0 and waiting(can_write) == 0
+    …
+    if waiting(can_write) > 0 { signal can_write } else { broadcast can_read }
+
+It counts the tasks that the "asleep on" row would list. A task counts once it has taken the step in
+which it sleeps, or sleeps again. It stops counting with the step that hands over to it or readies
+it, or, under automatic rechecking, the step in which it wakes. Any of those steps can break an
+assumption, or cause a recheck.
+
+It isn't a counter, so it can't be assigned, and the report has no row for it. But a `wait` or `if`
+that reads it is looking again, which ends the task's assumptions whose conditions read that count.
+
+The name has to be that of a condition that's declared above, and no condition can count its own
+sleepers. Unless `(` follows it, `waiting` is an ordinary name.
+
 ## What's proved
 These hold for every compiled program, in every order, at each step of a run.
 - A turn goes to the order's next name that may have it, or else to the front of the entry queue.
 - A task has the monitor from when it enters, wakes or takes it back until it leaves, sleeps or
   hands it over. No other takes a step meanwhile.
 - Counters start at their declared values, and only the active task's assignments change them.
+- `waiting(c)` is the number of tasks that are asleep on `c`.
 - Each task is in exactly one place: it has the monitor, is in one queue, or has finished.
 - With handoff, a task that a signal wakes takes the very next step, and sees exactly the values
-  that the signaler left.
+  that the signaler left. The signal has already taken it out of `waiting`.
 - With automatic rechecking, a task resumes only when its condition is true. When the monitor is
   free and any sleeper's condition is true, such a sleeper gets it, so the masks overlook nobody.
 - A task gets past a `wait` without sleeping only if its condition is true, and sleeps there only if
@@ -212,7 +234,8 @@ They don't show that the command never panics, or that it comes to an end.
 The rest is only tested. On made-up programs that use every kind of statement, sum and test, in the
 usual order and made-up ones, a plain model checks every byte that `--trace` and the report print.
 In the usual order it checks the queues after each step too. That covers what the proofs leave out:
-- that the text is compiled rightly, and that a task follows its code and finishes only at its end
+- that the text is compiled rightly, and that each `waiting(c)` reads the count that's kept for `c`
+- that a task follows its code and finishes only at its end
 - that a step names the `if` that it tested, which decides the assumptions that it ends
 - the order of the urgent queue and of tasks that enter, which condition automatic rechecking serves
   first, and whom a broadcast wakes
