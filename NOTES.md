@@ -27,7 +27,7 @@ Rules 1 to 9 and 13 hold in every order of turns.
 12. A search stops by itself, and the same program always gets the same output.
 13. `waiting(c)` is always the number of tasks that are asleep on `c`.
 14. A program pays nothing toward the search's limit for a count of sleepers that it doesn't read.
-    So one with no `waiting(…)` gets the same output as before that term, even if a search gives up.
+    So one with no `waiting(…)` gets the same output as it always did, even if a search gives up.
 
 ## Other rules
 - The first difference is the first step that isn't the same under all three disciplines. It's
