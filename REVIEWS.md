@@ -1,0 +1,64 @@
+# Reviews
+
+## 2027-01-08, at 446e587
+No wrong answer or panic was found. There are two bugs, both in the search's limit, and both need an
+unusual program.
+
+### What was tried
+- A separate model of README.md's rules, on random programs that use `waiting(c)` in every place. It
+  agreed, spacing aside, with 107,000 traces and reports, in the usual order and random ones, and
+  with 16,000 searches, for which it tried every order one by one.
+- The build from before `waiting(c)`, on 4,000 programs without it and two searches that give up.
+  The output was the same. The 24 given cases pass.
+- About 60 odd texts and options, a file cut at every byte, links, pipes and a full disk.
+- Searches of readers and writers, a barrier, buffers and philosophers, and about 20 programs that
+  were made to strain time or memory.
+
+### Bugs
+The search's ticket says that one that's too large "stops by itself within about a minute and a
+gigabyte". README.md gives each discipline 900 MB, estimated "on the high side".
+
+**1. A search of a 1.4 KB program takes 1.4 GB.** Ten tasks pass a condition on 65 counters, and
+then sleep.
+
+    python3 - > wide.mon <<'END'
+    for i in range(65): print(f"counter m{i}=0")
+    print("counter n=0 condition shut: 0>1 condition c: 0==0" + "".join(f"+m{i}" for i in range(65)))
+    print("task s0,s1,s2,s3,s4,s5,s6,s7,s8,s9 {enter {wait until c; wait until shut}}")
+    for i in 0, 1:
+        print("task t%d {repeat 60 {enter {" % i)
+        print("if waiting(shut)==10 {n=n+n+%d} else {wait until shut}}}}" % i)
+    END
+    /usr/bin/time -f '%e s, %M KiB' tmp/main --search wide.mon
+
+It should give up within 900 MB. It gave up after 24 turns, with a peak of 1,340,000 KiB. With 20
+sleepers, 33 counters took 1.1 GB, and 1,025 took 1.6 GB.
+
+**2. A search with very large invariants takes over two minutes.** The program is 7 MB, so a student
+is unlikely to meet this.
+
+    python3 - > deep.mon <<'END'
+    print("counter n=0 task t {repeat 1000 {enter {}}}")
+    for i in range(2000): print(f"invariant i{i}:", "not " * 900, "n==0")
+    END
+    /usr/bin/time -f '%e s, %M KiB' tmp/main --search deep.mon
+
+It should give up within about a minute. It gave up after 692 turns, in 145 to 160 s, with nothing
+else running. One such invariant and an endless `repeat` took 18 s on the same machine.
+
+### Gaps for the owner to decide
+- **A condition that reads only `waiting(…)` is never reported as lost after its wait,** since that
+  takes an assignment to something that it reads. With `condition alone: waiting(shut) == 0`, Ann
+  does `wait until alone; wait until open; n += 1`, and Bob sleeps on `shut` meanwhile. All three
+  disciplines say "none".
+- **The search gives up on some programs that a student could write.** One is five readers and three
+  writers who go three times each: continue gives up after 16 turns, or 7 if each is declared apart.
+  Another is three producers and three consumers, of 20 items each, with five slots. It does say so.
+- **A plain run has no limit.** With `repeat 9000000000000000000` for "forever", it prints nothing,
+  even if the first difference comes in the first few steps. It was stopped after 10 s.
+- **A lone CR doesn't end a comment,** as NOTES.md says. In a file whose lines end that way, every
+  task after the first comment is silently left out of the report.
+- **A second `--order` silently replaces the first.**
+
+The tickets have settled three more: an assignment to another counter isn't noticed, an overflow
+costs a replay its report, and a found order can be too long for one argument.
