@@ -193,12 +193,12 @@ The name has to be that of a condition that's declared above, and no condition c
 sleepers. Unless `(` follows it, `waiting` is an ordinary name.
 
 ## What's proved
-These hold for every compiled program, in every order, at each step of a run.
-- A turn goes to the order's next name that may have it, or else to the front of the entry queue.
+These hold for every program, once it has been read, at each step of a run in any order.
+- A turn goes to the next task in `--order` that may have it, or else to the entry queue's front.
 - A task has the monitor from when it enters, wakes or takes it back until it leaves, sleeps or
   hands it over. No other takes a step meanwhile.
 - Counters start at their declared values, and only the active task's assignments change them.
-- `waiting(c)` is the number of tasks that are asleep on `c`.
+- The count that's kept for `waiting(c)` is the number of tasks that are asleep on `c`.
 - Each task is in exactly one place: it has the monitor, is in one queue, or has finished.
 - With handoff, a task that a signal wakes takes the very next step, and sees exactly the values
   that the signaler left. The signal has already taken it out of `waiting`.
@@ -228,17 +228,19 @@ These hold for the findings that the report is written from.
 Each order that the search finds leads to that trouble under that discipline, even if it gave up.
 That it misses nothing is only tested.
 
-The proofs start from the compiled instructions and a list of tasks, and stop at those findings.
-They don't show that the command never panics, or that it comes to an end.
+The proofs don't cover reading the program and `--order`, or printing what was found. Nor do they
+show that the command never crashes, that it comes to an end, or how much time and memory it takes.
 
-The rest is only tested. On made-up programs that use every kind of statement, sum and test, in the
-usual order and made-up ones, a plain model checks every byte that `--trace` and the report print.
-In the usual order it checks the queues after each step too. That covers what the proofs leave out:
-- that the text is compiled rightly, and that each `waiting(c)` reads the count that's kept for `c`
-- that a task follows its code and finishes only at its end
-- that a step names the `if` that it tested, which decides the assumptions that it ends
-- the order of the urgent queue and of tasks that enter, which condition automatic rechecking serves
-  first, and whom a broadcast wakes
+The rest is only tested, against a model: a second, simpler version of the rules. On made-up
+programs that use every kind of statement, sum and test, with and without `--order`, the model
+checks every byte that `--trace` and the report print. Without `--order` it checks the queues after
+each step too. That covers what the proofs leave out:
+- that the text is read rightly, and that each `waiting(c)` reads the count that's kept for `c`
+- that a task follows its code and finishes only at its end. That includes what an assignment
+  stores, and that after a false wakeup `wait until` sleeps again while `wait unless` runs on
+- that an `if` ends the right assumptions
+- where a task joins the urgent or entry queue, which condition automatic rechecking serves first,
+  and whom a broadcast wakes
 - that the queues don't differ before the steps do, and who runs next
 - the totals, and that the masks save the rechecks that they should
 - that there's a report unless a counter overflows, and that it says what was found
@@ -246,7 +248,8 @@ In the usual order it checks the queues after each step too. That covers what th
 For the search, the model runs small made-up programs in every order, one by one. That checks that
 no trouble is missed, that each order is the shortest and wins its ties, and that a search that
 gives up has tried the turns that it says. Examples check which orders are only followed once, and
-how the findings are printed. slow/limits.sh measures the time and memory of searches that give up.
+how the findings are printed. slow/limits.sh measures the time and memory of some searches that give
+up. Others take more: REVIEWS.md has one of 1.6 GB, and one of over two minutes.
 
 Examples check the parser's complaints and the exit codes. The complaints about `while` and about a
 sum's signs are also tried all through made-up programs. A counter's overflow is checked at run
