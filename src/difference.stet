@@ -1,7 +1,7 @@
 // Runs the three disciplines in lockstep, as far as the first step on which they disagree.
 import ./machine { Event }
 import ./monitor { Discipline, Monitor, Task }
-import ./order { Runner }
+import ./order { Runner, step_limit }
 import ./program { Program }
 import ./run { Run, nothing_follows_the_end }
 
@@ -20,7 +20,11 @@ spec fn agree_at(program: Program, order: [Task], step: Int) -> Bool {
 }
 
 // Equal steps lead to equal queues, so only the steps have to be compared.
-pub fn first_difference(program: Program, order: [Task] = []) -> Difference? {
+pub fn first_difference(
+  program: Program,
+  order: [Task] = [],
+  max_steps: Size = step_limit,
+) -> Difference? {
   // The disciplines differ at the step that's reported, and at no earlier one.
   claim if succeeds and result is some(found) {
     not agree_at(program, order, found.step)
@@ -41,7 +45,7 @@ pub fn first_difference(program: Program, order: [Task] = []) -> Difference? {
     }
   }
 
-  var runners = Discipline.all.map(discipline => Runner(program, discipline, order))
+  var runners = Discipline.all.map(discipline => Runner(program, discipline, order, max_steps))
   var events = List<Event?>.filled(runners.size, none), step = 0
   loop {
     // Each runner has taken its own discipline's steps so far.

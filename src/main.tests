@@ -1,7 +1,9 @@
 // These tests run the real main on a simulated machine.
 import server/scenarios { CommandResult, run_command, start_command }
+import ./model
 import ./printout
 import ./sketch { Sketch }
+import ./monitor { Discipline }
 
 const stolen: [u8] = embed "../examples/stolen.mon"
 const early: [u8] = embed "../examples/early.mon"
@@ -503,6 +505,51 @@ test "all that's printed for a made-up order agrees with the plain model" (
     expect run_command("--trace --order {names}", input: drawn.source())
       == printout.with_trace(drawn, turns)
   })
+}
+
+// What `--trace` would print if the limit on steps were this one.
+fn traced_as_far_as(source: Str, turns: [Size], max_steps: Size) -> CommandResult {
+  program = compile(source)
+  var stdout = ""
+  {
+    write_timeline(program, turns, bytes => stdout.add(bytes.utf8_lossy()), max_steps)
+    stdout.add(report(program, turns, max_steps))
+  } catch Overflow(overflow) {
+    stderr = "whoruns: {overflow_message(program, overflow)}\n"
+    return CommandResult { exit_code: 1, stdout, stderr }
+  }
+
+  CommandResult { stdout }
+}
+
+test "all that's printed for a run that's stopped at any step agrees with the plain model" (
+  seed: u64,
+  has_several_waits: Bool,
+  has_counts: Bool,
+) {
+  plain = if has_several_waits {
+    Sketch.with_several_waits(seed, has_counts)
+  } else {
+    Sketch(seed, has_counts)
+  }
+
+  drawn = plain.with_invariants(seed, has_counts)
+  turns = drawn.made_up_order(seed)
+
+  // A limit matters most on either side of a step at which something ends or is found. The
+  // disciplines mostly first differ in the first 20 steps.
+  var edges: List<Int> = [1 + Int(seed % 20)]
+  for discipline in Discipline.all {
+    frames = model.history(drawn, discipline, turns).frames
+    edges.push(frames.size)
+    edges += model.all_lapses(drawn, frames).first_items(2).map(lapse => lapse.end.step)
+    edges += model.all_violations(drawn, frames).first_items(1).map(first => first.event.step)
+  }
+
+  for max_steps in Set.of(edges.flat_map(edge => [max(edge - 1, 1), edge, edge + 1])) {
+    expect traced_as_far_as(drawn.source(), turns, max_steps)
+      == printout.with_trace(drawn, turns, max_steps)
+  }
 }
 
 test "an order with an empty name, or one that's no task's, is refused" with scenarios {

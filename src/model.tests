@@ -30,6 +30,7 @@ pub data History {
   rechecks_made: Int = 0,
   rechecks_skipped: Int = 0,
   overflow: Overflow? = none,  // If there's one, it ended the run.
+  is_stopped: Bool = false,
 }
 
 data TooLarge { counter: Size }
@@ -54,7 +55,12 @@ type Model {
   history: History = History {},
 }
 
-pub fn history(sketch: Sketch, discipline: Discipline, order: [Size] = []) -> History {
+pub fn history(
+  sketch: Sketch,
+  discipline: Discipline,
+  order: [Size] = [],
+  max_steps: Size = 10_000_000,
+) -> History {
   tasks = sketch.teams.flat_map(team => team.tasks)
   state = State { entry: tasks, values: sketch.values }
   chores = sketch.teams.flat_map(team => List.filled(team.tasks.size, unrolled(team.body)))
@@ -70,6 +76,9 @@ pub fn history(sketch: Sketch, discipline: Discipline, order: [Size] = []) -> Hi
     event = Event { step, task, line, action }
     waiting = tasks.filter(other => model.is_waiting(other))
     model.history.frames.push(Frame { event, state: model.state, waiting })
+    if step == max_steps and model.can_run() {
+      return History { ..model.history, is_stopped: true }
+    }
   }
 
   model.history
@@ -148,8 +157,8 @@ fn lapses_before_waking(sketch: Sketch, frames: [Frame]) -> List<Lapse> {
   var found = List<Lapse>()
   for start, frame in frames {
     :signaled(condition, :handed_to(task) | :readied(task)) = frame.event.action else continue
-    var end = start + 1
-    while frames[end].event.task != task { end += 1 }
+    delay = frames[start..].find_where(later => later.event.task == task) else continue
+    end = start + delay
     wakeup = frames[end].event
     :woke(_, awakening) = wakeup.action else panic("a signaled task's next step is to wake")
     formula = sketch.conditions[condition]
@@ -263,6 +272,12 @@ fn unrolled(block: [Statement]) -> List<Chore> {
 }
 
 fn Model.is_met(self, condition: Size) -> Bool { holds(@sketch.conditions[condition], @state) }
+
+fn Model.can_run(self) -> Bool {
+  @state.inside is not none
+    or not (@state.urgent + @state.entry).is_empty()
+    or (@discipline is :automatic and @state.naps.any(nap => @is_met(nap.condition)))
+}
 
 fn Model.choose_next(edit self) -> Size? {
   if @discipline is :automatic {

@@ -21,10 +21,25 @@ pub spec fn next_name(order: [Task], start: Int, entry: [Turn]) -> Int {
   if may_have_turn(entry, task) { start } else { next_name(order, start + 1, entry) }
 }
 
-pub data Runner { machine: Machine, order: [Task], names_used: Size = 0 }
+// Outside a search, each discipline takes at most this many steps. Only tests pass another limit.
+pub const step_limit = 10_000_000
 
-pub fn Runner.new(program: Program, discipline: Discipline, order: [Task]) -> Runner {
-  Runner { machine: Machine(program, discipline), order }
+pub type Runner {
+  pub readonly machine: Machine,
+  pub readonly order: [Task],
+  pub readonly max_steps: Size,
+  pub readonly names_used: Size = 0,
+}
+  // Whoever drives a run, it never goes past its limit.
+  claim @machine.steps <= @max_steps
+
+pub fn Runner.new(
+  program: Program,
+  discipline: Discipline,
+  order: [Task],
+  max_steps: Size,
+) -> Runner {
+  Runner { machine: Machine(program, discipline), order, max_steps }
 }
 
 // Takes the next step, or returns none if no task can run.

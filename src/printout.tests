@@ -11,8 +11,12 @@ const titles: List<Text> = ["handoff", "continue", "automatic"]
 
 type Row = List<Text>
 
-pub fn with_trace(sketch: Sketch, order: [Size] = []) -> CommandResult {
-  runs = Discipline.all.map(discipline => model.history(sketch, discipline, order))
+pub fn with_trace(
+  sketch: Sketch,
+  order: [Size] = [],
+  max_steps: Size = 10_000_000,
+) -> CommandResult {
+  runs = Discipline.all.map(discipline => model.history(sketch, discipline, order, max_steps))
   if runs.filter_map(run => run.overflow).min_by(overflow => overflow.step) is some(first) {
     return CommandResult {
       exit_code: 1,
@@ -27,7 +31,8 @@ pub fn with_trace(sketch: Sketch, order: [Size] = []) -> CommandResult {
     stdout: timeline(runs, step_count)
       + "{assumptions(sketch, runs)}\n{broken_invariants(sketch, runs)}"
       + "{difference(runs, step_count)}\n{totals(runs)}"
-      + asleep_forever(sketch, runs),
+      + asleep_forever(sketch, runs)
+      + stopped_early(runs, max_steps),
   }
 }
 
@@ -169,6 +174,7 @@ fn totals(runs: [History]) -> Text {
 fn asleep_forever(sketch: Sketch, runs: [History]) -> Text {
   var text = ""
   for at, run in runs {
+    if run.is_stopped { continue }
     for condition, formula in sketch.conditions {
       names = sleepers(run.end(), condition).join(", ")
       if names.is_empty() { continue }
@@ -179,6 +185,17 @@ fn asleep_forever(sketch: Sketch, runs: [History]) -> Text {
   }
 
   if text.is_empty() { "" } else { "\nASLEEP FOREVER\n{text}" }
+}
+
+fn stopped_early(runs: [History], max_steps: Size) -> Text {
+  var text = ""
+  for at, run in runs {
+    if run.is_stopped {
+      text.add("  {titles[at]}: still running after {max_steps} steps\n")
+    }
+  }
+
+  if text.is_empty() { "" } else { "\nSTOPPED EARLY\n{text}" }
 }
 
 fn words(event: Event) -> Text {

@@ -5,17 +5,18 @@ import ./invariants { Violation }
 import ./lapses { Lapse }
 import ./machine { Event, Overflow }
 import ./monitor { Discipline, Monitor, Task, Turn }
+import ./order { step_limit }
 import ./program { Program }
 import ./summary { Summary, summarize }
 import ./wording { describe, task_list }
 
 type Row = List<Text>
 
-pub fn report(program: Program, order: [Task] = []) -> Text {
-  summaries = summarize_all(program, order)
+pub fn report(program: Program, order: [Task] = [], max_steps: Size = step_limit) -> Text {
+  summaries = summarize_all(program, order, max_steps)
   var sections: List<Text> = [lapse_section(program, summaries)]
   if not program.invariants.is_empty() { sections.push(invariant_section(program, summaries)) }
-  sections += [difference_section(program, order), totals_section(program, summaries)]
+  sections += [difference_section(program, order, max_steps), totals_section(program, summaries)]
   if summaries.any(summary => not summary.stranded.is_empty()) {
     sections.push(stranded_section(program, summaries))
   }
@@ -24,10 +25,10 @@ pub fn report(program: Program, order: [Task] = []) -> Text {
 }
 
 // If several runs overflow, it fails with the earliest, which is where a trace stops.
-fn summarize_all(program: Program, order: [Task]) -> List<Summary> {
+fn summarize_all(program: Program, order: [Task], max_steps: Size) -> List<Summary> {
   var summaries = List<Summary>(), overflows = List<Overflow>()
   for discipline in Discipline.all {
-    summaries.push(summarize(program, discipline, order)) catch overflow {
+    summaries.push(summarize(program, discipline, order, max_steps)) catch overflow {
       overflows.push(overflow)
     }
   }
@@ -97,8 +98,8 @@ fn violation_story(program: Program, violation: Violation) -> Text {
   "{name} is false at step {event.step}, line {event.line}: {describe(program, event)}"
 }
 
-fn difference_section(program: Program, order: [Task]) -> Text {
-  Difference { step, sides } = first_difference(program, order)
+fn difference_section(program: Program, order: [Task], max_steps: Size) -> Text {
+  Difference { step, sides } = first_difference(program, order, max_steps)
     else return "FIRST DIFFERENCE\n  None: all three disciplines take the same steps.\n"
 
   var rows: List<Row> = [

@@ -6,7 +6,7 @@ import ./invariants { Violation, is_first_violation, keep_first_violation }
 import ./lapses { Lapse, Watch, is_broken_at, is_first }
 import ./machine { Event }
 import ./monitor { Discipline, Monitor, Task }
-import ./order { Runner }
+import ./order { Runner, step_limit }
 import ./program { Program }
 import ./run { Run }
 
@@ -33,7 +33,12 @@ pub data Summary {
   first_violation: Violation?,
 }
 
-pub fn summarize(program: Program, discipline: Discipline, order: [Task] = []) -> Summary {
+pub fn summarize(
+  program: Program,
+  discipline: Discipline,
+  order: [Task] = [],
+  max_steps: Size = step_limit,
+) -> Summary {
   spec run = Run { program, discipline, order }
 
   // The lapses that it reports really happened, and are the first.
@@ -88,7 +93,7 @@ pub fn summarize(program: Program, discipline: Discipline, order: [Task] = []) -
     every group in result.stranded { not group.is_true }
   }
 
-  var runner = Runner(program, discipline, order), watch = Watch(program)
+  var runner = Runner(program, discipline, order, max_steps), watch = Watch(program)
   var totals = Totals {}, last_task: Task? = none, first_violation: Violation? = none
   while runner.step() is some(event) {
     invariant run.reaches(runner.machine.steps), run.is_at(runner.machine.steps, runner)

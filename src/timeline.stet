@@ -3,15 +3,20 @@ import io
 import unicode
 import ./machine { Event }
 import ./monitor { Discipline, Task }
-import ./order { Runner }
+import ./order { Runner, step_limit }
 import ./program { Program }
 import ./wording { describe }
 
 // Each page is lined up by itself, so a long run is printed as it goes.
 const steps_per_page = 40
 
-pub fn write_timeline(program: Program, order: [Task], add: fn([u8]) fails io.Error) {
-  var runners = Discipline.all.map(discipline => Runner(program, discipline, order))
+pub fn write_timeline(
+  program: Program,
+  order: [Task],
+  add: fn([u8]) fails io.Error,
+  max_steps: Size = step_limit,
+) {
+  var runners = Discipline.all.map(discipline => Runner(program, discipline, order, max_steps))
   var page = List<List<Text>>(), step = 0
   loop {
     step += 1
