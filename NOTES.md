@@ -13,17 +13,19 @@ Rules 1 to 9 and 13 hold in every order of turns.
 4. With automatic rechecking, a task resumes only when its condition is true.
 5. With automatic rechecking, no eligible waiter is overlooked when the monitor falls free, though
    only the conditions that read a changed counter or count of sleepers are rechecked.
-6. What's reported as first is first: no earlier step differs, and no assumption of either kind
-   broke earlier. Each broken assumption that's shown really happened, and "none" means that there's
-   none of either kind.
+6. What's reported as first is first among the steps that were taken: no earlier step differs, and
+   no assumption of either kind broke earlier. Each broken assumption that's shown really happened,
+   and "none" means that there's none of either kind. One counts only if its last row was taken.
 7. A signal, or a step of a broadcast, finds nobody only if nobody sleeps on its condition.
-8. A run ends only when no task can run, so each task has then finished or is asleep forever.
+8. Every run stops by itself. It ends when no task can run, so each task has then finished or is
+   asleep forever. Outside a search, one that could go on after 10,000,000 steps is stopped there,
+   and calls nobody asleep forever. If no run is stopped, that limit changes nothing in the output.
 9. The broken invariant that's shown is the first, and "none" means that every invariant was true
    whenever a task left, slept or handed over. Checking changes no run, total or assumption.
 10. The search misses nothing: unless it gave up, a trouble that isn't listed happens in no order.
     If it gave up after n turns, such a trouble shows in no order's first n turns.
 11. Each order that the search prints, given to `--order`, leads to that trouble under that
-    discipline, though an overflow still costs that report.
+    discipline, though an overflow still costs that report, and it can't show a step past the limit.
 12. A search stops by itself, and the same program always gets the same output.
 13. `waiting(c)` is always the number of tasks that are asleep on `c`.
 14. A program pays nothing toward the search's limit for a count of sleepers that it doesn't read.
@@ -56,6 +58,7 @@ Rules 1 to 9 and 13 hold in every order of turns.
 - Storing the value that a counter already has isn't a change. Changing it and changing it back is.
   A count of sleepers changes whenever a task joins or leaves that queue.
 - A task's own test at a `wait` isn't counted as a recheck.
+- A stopped run makes no rechecks after its last step, and "who runs next" looks no further.
 - One discipline's overflow costs the whole report, though `--trace` still prints the steps before
   it. If several overflow, the error names the earliest, and in a tie the leftmost.
 - A line ends in LF or CR LF. A lone CR counts as a space, so it doesn't end a comment.

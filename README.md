@@ -50,6 +50,18 @@ standard input. It exits with 0 whatever it finds, 1 for a mistake in the progra
 outside a search, 2 for a bad option or file, and 3 if output was lost. A closed pipe, as with
 `| head`, ends it quietly with 141.
 
+## Programs that never end
+For "forever", write `repeat 9000000000000000000`. Outside a search, each discipline takes at most
+10,000,000 steps. One in which a task could still run is stopped there, and the report ends with:
+
+    STOPPED EARLY
+      automatic: still running after 10000000 steps
+
+`--trace` and the report then describe only the steps that were taken, so "none" covers only those.
+A broken assumption counts only if its last row is among them, and a later overflow is never
+reached. The totals are those after the last step, and a stopped discipline lists nobody as asleep
+forever. The exit code is still 0.
+
 ## What a task assumes
 There are two kinds of assumption. The one that's called first is the one that broke first.
 
@@ -110,9 +122,10 @@ dropped, and once the list runs out, turns go to the front of the queue.
 | overflow | An assignment doesn't fit. That ends the run, and counts as no other trouble. |
 
 Each trouble comes with the order that shows it in the fewest turns. In a tie, the task declared
-first wins, at the first place where the orders differ. A replay runs all three disciplines to the
-end, so an overflow in any of them still costs the report. The order also has to fit in one
-argument, which Linux limits to 128 KiB.
+first wins, at the first place where the orders differ. A replay runs all three disciplines to their
+end or their 10,000,000th step, so an overflow in any of them still costs the report. The search has
+only its own limit, and a replay can't show a trouble that comes after that step. The order also has
+to fit in one argument, which Linux limits to 128 KiB.
 
 ### The search's limit
 Orders that leave the same counters, queues and assumptions are only followed once, and tasks that

@@ -1,4 +1,4 @@
-// Gives out a machine's turns by a list of tasks, as `--order` does.
+// Gives out a machine's turns by a list of tasks, as `--order` does, and limits its steps.
 import ./machine { Event, Machine }
 import ./monitor { Discipline, Task, Turn, may_have_turn, place_for_turn }
 import ./program { Program }
@@ -42,8 +42,19 @@ pub fn Runner.new(
   Runner { machine: Machine(program, discipline), order, max_steps }
 }
 
-// Takes the next step, or returns none if no task can run.
+// It has taken all the steps that it may, though a task could still run.
+pub fn Runner.is_stopped(self) -> Bool {
+  claim result == (@machine.steps == @max_steps and not @machine.monitor.is_idle())
+
+  monitor = @machine.monitor
+  @machine.steps == @max_steps and not (monitor.is_between_turns() and monitor.entry.is_empty())
+}
+
+// Takes the next step, or returns none if no task can run or the run is stopped.
 pub fn Runner.step(edit self) -> Event? {
+  // A run that ends just at its limit isn't stopped, so it still makes its last rechecks.
+  if @is_stopped() { return none }
+
   is_named = @names_used < @order.size and @machine.monitor.is_between_turns()
   chosen = if is_named { use_name(@order, edit @names_used, @machine.monitor.entry) } else { none }
   @machine.step(chosen)

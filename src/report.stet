@@ -21,6 +21,7 @@ pub fn report(program: Program, order: [Task] = [], max_steps: Size = step_limit
     sections.push(stranded_section(program, summaries))
   }
 
+  if summaries.any(summary => summary.is_stopped) { sections.push(stopped_section(summaries)) }
   sections.join("\n")
 }
 
@@ -205,6 +206,16 @@ fn stranded_section(program: Program, summaries: [Summary]) -> Text {
       condition = program.condition_names[group.condition]
       text.add("  {summary.discipline.title}: {names} on {condition}, which is {verdict}\n")
     }
+  }
+
+  text
+}
+
+fn stopped_section(summaries: [Summary]) -> Text {
+  var text = "STOPPED EARLY\n"
+  for summary in summaries {
+    if not summary.is_stopped { continue }
+    text.add("  {summary.discipline.title}: still running after {summary.totals.steps} steps\n")
   }
 
   text

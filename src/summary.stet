@@ -1,4 +1,4 @@
-// Runs a program to its end under one discipline, and keeps what the report needs.
+// Runs a program to its end or its limit under one discipline, and keeps what the report needs.
 import ./assumptions { is_misled }
 import ./counters { Condition }
 import ./expression
@@ -25,6 +25,7 @@ pub data Stranded { condition: Condition, tasks: List<Task>, is_true: Bool }
 
 pub data Summary {
   discipline: Discipline,
+  is_stopped: Bool,  // A task could still run when the limit was reached.
   totals: Totals,
   values: List<Int>,
   stranded: List<Stranded>,
@@ -125,11 +126,13 @@ pub fn summarize(
   totals.steps = runner.machine.steps
   totals.rechecks_made = counters.rechecks_made
   totals.rechecks_skipped = counters.rechecks_skipped
+  is_stopped = runner.is_stopped()
   Summary {
     discipline,
+    is_stopped,
     totals,
     values: counters.values,
-    stranded: stranded(runner.machine.monitor),
+    stranded: if is_stopped { [] } else { stranded(runner.machine.monitor) },
     first_lapse: watch.first,
     first_ran_on: watch.first_ran_on,
     first_violation,
