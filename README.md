@@ -225,8 +225,12 @@ These hold for every program, once it has been read, at each step of a run in an
   the order that they were signaled.
 - A run ends exactly when the monitor is free, the entry and urgent queues are empty, and automatic
   rechecking has nobody to wake. It fails only on an assignment that doesn't fit in 64 bits.
+- Outside a search, no run takes more than 10,000,000 steps.
 
-These hold for the findings that the report is written from.
+These hold for the findings that the report is written from. "First" and "none" are about the steps
+that were taken, and the broken assumptions whose last row is among them.
+- A discipline is called stopped exactly if it took 10,000,000 steps and a task could still run.
+  Otherwise it ran to its end. The final counters are those after its last step.
 - The disciplines take different steps at the first difference, and the same ones before it. If none
   is found, there's none. Each one's queues and counters are those just after that step.
 - The first broken assumption really happened, and none of either kind broke any earlier. If none is
@@ -236,7 +240,7 @@ These hold for the findings that the report is written from.
   earlier one. If none is found, none broke. A tie goes to the first declared.
 - The tasks that are asleep forever are just those that hadn't finished when the run ended. Each is
   listed once, under its own condition, which is rightly called true or false. Under automatic
-  rechecking it's always false. The final counters are those at the run's end.
+  rechecking it's always false. A stopped discipline lists nobody.
 
 Each order that the search finds leads to that trouble under that discipline, even if it gave up.
 That it misses nothing is only tested.
@@ -247,7 +251,8 @@ show that the command never crashes, that it comes to an end, or how much time a
 The rest is only tested, against a model: a second, simpler version of the rules. On made-up
 programs that use every kind of statement, sum and test, with and without `--order`, the model
 checks every byte that `--trace` and the report print. Without `--order` it checks the queues after
-each step too. That covers what the proofs leave out:
+each step too. It also stops runs at small limits, around the steps at which they end or something is
+found. That covers what the proofs leave out:
 - that the text is read rightly, and that each `waiting(c)` reads the count that's kept for `c`
 - that a task follows its code and finishes only at its end. That includes what an assignment
   stores, and that after a false wakeup `wait until` sleeps again while `wait unless` runs on

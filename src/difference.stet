@@ -25,15 +25,16 @@ pub fn first_difference(
   order: [Task] = [],
   max_steps: Size = step_limit,
 ) -> Difference? {
-  // The disciplines differ at the step that's reported, and at no earlier one.
+  // The disciplines differ at the step that's reported, which was taken, and at no earlier one.
   claim if succeeds and result is some(found) {
-    not agree_at(program, order, found.step)
+    found.step <= max_steps
+      and not agree_at(program, order, found.step)
       and every earlier in 1..found.step { agree_at(program, order, earlier) }
   }
 
-  // If none is reported, they never differ.
+  // If none is reported, they don't differ within the limit.
   claim if succeeds and result is none {
-    every number: Int { agree_at(program, order, number) }
+    every number in 1..=max_steps { agree_at(program, order, number) }
   }
 
   // Each discipline's side has its own step, and its queues and counters just after that step.
@@ -45,19 +46,22 @@ pub fn first_difference(
     }
   }
 
-  var runners = Discipline.all.map(discipline => Runner(program, discipline, order, max_steps))
+  var runners = List<Runner>()
+  for discipline in Discipline.all { runners.push(Runner(program, discipline, order, max_steps)) }
+
   var events = List<Event?>.filled(runners.size, none), step = 0
   loop {
     // Each runner has taken its own discipline's steps so far.
-    invariant step >= 0, runners.size == 3, events.size == 3
+    invariant 0 <= step <= max_steps, runners.size == 3, events.size == 3
     invariant step == 0 or every event in events { event is not none }
     invariant every column in 0..3 {
-      is_at(program, order, column, step, events[column], runners[column])
+      is_at(program, order, max_steps, column, step, events[column], runners[column])
     }
 
     // This is why the step that ends the loop is the first to differ.
     invariant every earlier in 1..=step { agree_at(program, order, earlier) }
 
+    if step == max_steps { return none }
     step += 1
     for at, edit runner in runners {
       // Those to the left of this one have taken the new step.
@@ -65,6 +69,7 @@ pub fn first_difference(
         is_at(
           program,
           order,
+          max_steps,
           column,
           if column < at { step } else { step - 1 },
           events[column],
@@ -110,6 +115,7 @@ pub fn first_difference(
 spec fn is_at(
   program: Program,
   order: [Task],
+  max_steps: Size,
   column: Int,
   step: Int,
   event: Event?,
@@ -117,7 +123,10 @@ spec fn is_at(
 ) -> Bool {
   discipline = Discipline.all.get(column) else return false
   run = Run { program, order, discipline }
-  run.is_at(step, runner) and run.event(step) == event
+  run.is_at(step, runner)
+    and run.event(step) == event
+    and runner.machine.steps <= step
+    and runner.max_steps == max_steps
 }
 
 // Runs on, to see which tasks have the next few turns.

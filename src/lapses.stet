@@ -51,14 +51,17 @@ pub spec fn is_lapse(run: Run, lapse: Lapse) -> Bool {
 
 pub spec type Kind = any_lapse | ran_on
 
-// Of the run's lapses of this kind, this is the first. It's none only if there are none.
-pub spec fn is_first(run: Run, kind: Kind, found: Lapse?) -> Bool {
-  if found is some(lapse) and not (is_lapse(run, lapse) and lapse.is_of(kind)) { return false }
+// Of the run's lapses of this kind that have ended by step `last`, this is the first. It's none
+// only if there are none.
+pub spec fn is_first(run: Run, kind: Kind, last: Int, found: Lapse?) -> Bool {
+  if found is some(lapse) and not counts(run, kind, last, lapse) { return false }
   every other: Lapse {
-    if is_lapse(run, other) and other.is_of(kind) {
-      found is some(first) and first.is_no_later_than(other)
-    }
+    if counts(run, kind, last, other) { found is some(first) and first.is_no_later_than(other) }
   }
+}
+
+spec fn counts(run: Run, kind: Kind, last: Int, lapse: Lapse) -> Bool {
+  is_lapse(run, lapse) and lapse.is_of(kind) and lapse.end.step <= last
 }
 
 spec fn Lapse.is_of(self, kind: Kind) -> Bool {

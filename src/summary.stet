@@ -42,15 +42,17 @@ pub fn summarize(
 ) -> Summary {
   spec run = Run { program, discipline, order }
 
-  // The lapses that it reports really happened, and are the first.
+  // The lapses that it reports really happened, and are the first among the steps that it took.
   claim if succeeds {
-    is_first(run, :any_lapse, result.first_lapse) and is_first(run, :ran_on, result.first_ran_on)
+    is_first(run, :any_lapse, result.totals.steps, result.first_lapse)
+      and is_first(run, :ran_on, result.totals.steps, result.first_ran_on)
   }
 
   // No woken task's condition is false before the step that it reports, or ever if it reports none.
+  // In a run that's stopped, such a task may have yet to wake, and then its lapse doesn't count.
   claim every start: Int {
     every step: Int {
-      if succeeds and is_broken_at(run, start, step) {
+      if succeeds and not result.is_stopped and is_broken_at(run, start, step) {
         result.first_lapse is some(lapse) and lapse.cause.step <= step
       }
     }
@@ -61,7 +63,9 @@ pub fn summarize(
   claim every condition: Condition {
     every start: Int {
       every end: Int {
-        if succeeds and is_misled(run, condition, start, end) {
+        if succeeds
+            and is_misled(run, condition, start, end)
+            and (end <= max_steps or not result.is_stopped) {
           result.first_ran_on is some(lapse) and lapse.cause.step < end
         }
       }
@@ -73,17 +77,33 @@ pub fn summarize(
     is_first_violation(run, result.totals.steps, result.first_violation)
   }
 
-  // It runs until no task can, and reports the counters and the sleepers that are left.
+  // It never passes its limit, and is only stopped there.
+  claim if succeeds {
+    if result.is_stopped {
+      result.totals.steps == max_steps
+    } else {
+      result.totals.steps <= max_steps
+    }
+  }
+
+  // It's called stopped exactly if a task could still run. It reports the counters that are left,
+  // and the sleepers too unless it's stopped.
   claim if succeeds {
     run.reaches(result.totals.steps)
       and run.stage(result.totals.steps)?.machine.monitor is some(end)
-      and end.is_idle()
+      and result.is_stopped != end.is_idle()
       and result.values == end.counters.values
-      and lists_sleepers(result.stranded, end)
+      and if result.is_stopped {
+        result.stranded.is_empty()
+      } else {
+        lists_sleepers(result.stranded, end)
+      }
   }
 
-  // A task is called asleep forever, and just once, exactly if it hasn't finished.
-  claim if succeeds and run.stage(result.totals.steps)?.machine.monitor is some(end) {
+  // At a run's end, a task is called asleep forever, and just once, exactly if it hasn't finished.
+  claim if succeeds
+      and not result.is_stopped
+      and run.stage(result.totals.steps)?.machine.monitor is some(end) {
     every task in 0..program.starts.size {
       times_listed(result.stranded, task) + end.finished.count(done => done == task) == 1
     }
@@ -120,7 +140,7 @@ pub fn summarize(
   proof watch.has_the_first(run, :any_lapse, runner.machine.steps)
   proof watch.has_the_first(run, :ran_on, runner.machine.steps)
   proof watch.has_missed_nothing(run, runner.machine.steps)
-  proof lapses.nobody_is_misled_unseen(run, watch.first_ran_on)
+  proof lapses.nobody_is_misled_unseen(run, runner.machine.steps, watch.first_ran_on)
 
   counters = runner.machine.monitor.counters
   totals.steps = runner.machine.steps

@@ -285,28 +285,26 @@ proof fn breach_is_remembered(run: Run, task: Task, start: Int, breach: Int, ste
 }
 
 pub proof fn Watch.has_the_first(self, run: Run, kind: Kind, end: Int) {
-  require run.reaches(end), run.has_ended_by(end), @has_seen(run, end)
-  claim is_first(run, kind, if kind is :any_lapse { @first } else { @first_ran_on })
+  require run.reaches(end), @has_seen(run, end)
+  claim is_first(run, kind, end, if kind is :any_lapse { @first } else { @first_ran_on })
 
   kept_lapse_is_real(run, kind, end)
   prove every other: Lapse {
-    if is_lapse(run, other) and other.is_of(kind) {
+    if counts(run, kind, end, other) {
       kept_lapse(run, kind, end) is some(kept) and kept.is_no_later_than(other)
     }
   } by {
-    if other.end.step > end {
-      nothing_follows_the_end(run, end, other.end.step)
-    } else {
-      kept_lapse_is_earliest(run, kind, other, end)
-    }
+    kept_lapse_is_earliest(run, kind, other, end)
   }
 }
 
 pub proof fn Watch.has_missed_nothing(self, run: Run, end: Int) {
-  require run.reaches(end), run.has_ended_by(end), @has_seen(run, end)
+  require run.reaches(end), @has_seen(run, end)
   claim every start: Int {
     every step: Int {
-      if is_broken_at(run, start, step) { @first is some(lapse) and lapse.cause.step <= step }
+      if run.has_ended_by(end) and is_broken_at(run, start, step) {
+        @first is some(lapse) and lapse.cause.step <= step
+      }
     }
   } by {
     if step > end { nothing_follows_the_end(run, end, step) }
@@ -319,15 +317,18 @@ pub proof fn Watch.has_missed_nothing(self, run: Run, end: Int) {
   }
 }
 
-pub proof fn nobody_is_misled_unseen(run: Run, first: Lapse?) {
-  require is_first(run, :ran_on, first)
+pub proof fn nobody_is_misled_unseen(run: Run, last: Int, first: Lapse?) {
+  require last >= 0, is_first(run, :ran_on, last, first)
   claim every condition: Condition {
     every start: Int {
       every end: Int {
-        if is_misled(run, condition, start, end) { first is some(lapse) and lapse.cause.step < end }
+        if is_misled(run, condition, start, end) and (end <= last or run.has_ended_by(last)) {
+          first is some(lapse) and lapse.cause.step < end
+        }
       }
     }
   } by {
+    if end > last { nothing_follows_the_end(run, last, end) }
     run.step_is_orderly(end)
     breach_is_found(run, condition, start, end)
     breach_is_real(run, end)
