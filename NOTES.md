@@ -30,6 +30,7 @@ Rules 1 to 9 and 13 hold in every order of turns.
 13. `waiting(c)` is always the number of tasks that are asleep on `c`.
 14. A program pays nothing toward the search's limit for a count of sleepers that it doesn't read.
     So one with no `waiting(…)` gets the same output as it always did, even if a search gives up.
+15. The kind of line end never changes a report or a complaint.
 
 ## Other rules
 - The first difference is the first step that isn't the same under all three disciplines. It's
@@ -61,7 +62,6 @@ Rules 1 to 9 and 13 hold in every order of turns.
 - A stopped run makes no rechecks after its last step, and "who runs next" looks no further.
 - One discipline's overflow costs the whole report, though `--trace` still prints the steps before
   it. If several overflow, the error names the earliest, and in a tie the leftmost.
-- A line ends in LF or CR LF. A lone CR counts as a space, so it doesn't end a comment.
 - A program needs a task, and each task has to enter the monitor.
 - Names are ASCII, and counters, conditions, invariants and tasks share one set of them.
 - A `*`, `/` or `%` after a term of a sum is refused at that sign, as "a sum has only `+` and `-`".

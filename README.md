@@ -183,6 +183,7 @@ the monitor was last free.
 A sum has numbers, counters, `+` and `-`, and is stored with `=`, `+=` or `-=`. A test compares sums
 with `==`, `!=`, `<`, `<=`, `>` or `>=`, and joins comparisons with `not`, `and`, `or` and
 parentheses. Declare a name before you use it. Line breaks are free, and a statement may end in `;`.
+A line ends in LF, CR LF or a lone CR, and a file may mix them.
 
 ### Counting sleepers
 `waiting(can_write)` is the number of tasks that are asleep on the condition `can_write` at that
@@ -270,5 +271,5 @@ how the findings are printed. slow/limits.sh measures the time and memory of som
 up. Others take more: REVIEWS.md has one of 1.6 GB, and one of over two minutes.
 
 Examples check the parser's complaints and the exit codes. The complaints about `while` and about a
-sum's signs are also tried all through made-up programs. A counter's overflow is checked at run
-time.
+sum's signs are also tried all through made-up programs. So are mixed line ends, which have to change
+neither a program nor a complaint. A counter's overflow is checked at run time.

@@ -47,7 +47,9 @@ type Compiler { reader: Reader, program: Program }
 type Place = outside | inside
 
 pub fn compile(text: Str) -> Program {
-  var compiler = Compiler { reader: Reader(text), program: Program {} }
+  // The scanner only knows LF as a line end, both for comments and for counting lines.
+  source = text.replace("\r\n", "\n").replace("\r", "\n")
+  var compiler = Compiler { reader: Reader(source), program: Program {} }
   while not compiler.reader.is_at_end() { compiler.declaration() }
   if compiler.program.task_names.is_empty() { fail compiler.reader.error("there are no tasks") }
   compiler.program.layout = compiler.reader.layout
