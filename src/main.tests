@@ -625,6 +625,23 @@ test "an order with an empty name, or one that's no task's, is refused" with sce
   })
 }
 
+test "a second --order doesn't replace the first" with scenarios {
+  input = `
+    counter items = 0
+    condition filled: items > 0
+    task ann { enter { wait unless filled; items -= 1 } }  # she waits
+    task cook { enter { items += 1; signal filled } }
+    task bob { enter { wait unless filled; items -= 1 } }
+    `
+
+  with_tool(() => {
+    expect run_command("--order bob --order cook", input: input) == CommandResult {
+      exit_code: 2,
+      stderr: "whoruns: --order can only be given once (see --help)\n",
+    }
+  })
+}
+
 test "the search finds a lost wakeup that the usual order hides" with scenarios {
   input = """
     counter items = 0
