@@ -642,6 +642,26 @@ test "a second --order doesn't replace the first" with scenarios {
   })
 }
 
+test "--order is refused twice, whatever its names or form, before the program is read"
+    with scenarios {
+  forms = ["--order ann", "--order=ann,cook", "--order=", "--order ann --order nobody"]
+  between = each("", "stolen", "--trace stolen", "--search stolen", "no-such-file")
+  arguments = "{each(forms)} {between} {each(forms)}"
+  with_tool(() => {
+    outcome = run_command(arguments, input: "not a program")
+    expect outcome.exit_code == 2 and outcome.stdout == ""
+    expect outcome.stderr.contains("--order can only be given once")
+  })
+}
+
+test "a second file is refused too, but a flag loses nothing by being repeated" with scenarios {
+  flag = each("--trace", "--search")
+  with_tool(() => {
+    expect run_command("stolen early").exit_code == 2
+    expect run_command("{flag} {flag} stolen") == run_command("{flag} stolen")
+  })
+}
+
 test "the search finds a lost wakeup that the usual order hides" with scenarios {
   input = """
     counter items = 0
