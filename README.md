@@ -104,7 +104,8 @@ report gains a section, where a tie goes to the first declared. With that line, 
 A *turn* begins whenever the monitor goes to the entry queue, and lasts until the next. Any task in
 that queue may have it, except a woken task that's behind another. `--order` names the tasks that
 get the turns, and each discipline reads the list from its start. A name that can't have the turn is
-dropped, and once the list runs out, turns go to the front of the queue.
+dropped, and once the list runs out, turns go to the front of the queue. `--order` can only be given
+once.
 
 `--search` tries every choice at every turn, and can't go with `--order` or `--trace`.
 

@@ -27,6 +27,17 @@ Options is cli.Cli { file as "FILE", order as "--order NAMES" }
 // The ways that a run can fail. Each one holds the message for the user.
 type Failure = bad_program(Text) | bad_order(Text) | read_failed(Text) | write_failed(Text)
 
+fn read_options() -> Options {
+  // A flag may still be repeated, since that loses nothing.
+  cli.read<Options>("whoruns", reject_repeats: true) catch e {
+    fail if e.reason is :repeated {
+      cli.invalid("whoruns", "{e.name} can only be given once")
+    } else {
+      e
+    }
+  }
+}
+
 fn read_source(file: cli.FileOrDash?) -> Text {
   bytes = io.reader_or_stdin(file?.path()).read_all() catch e { fail Failure.read_failed("{e}") }
 
@@ -68,7 +79,7 @@ fn report_error(exit_code: u8, message: Str) -> u8 {
 }
 
 fn main() -> u8 {
-  options = cli.read<Options>("whoruns") catch e { return cli.report(e) }
+  options = read_options() catch e { return cli.report(e) }
   run(options) catch failure {
     return match failure {
       :bad_program(message) => report_error(1, message)
