@@ -1,28 +1,10 @@
 #!/bin/sh
 # Gives --search programs of many shapes that are all too large. Each has to give up within a minute
-# and a gigabyte. This takes a few minutes, and needs GNU time.
+# and 900 MB. This takes a few minutes.
 #
 #     stet build -o tmp/whoruns && PROGRAM=tmp/whoruns slow/limits.sh
 set -eu
-folder=$(mktemp -d)
-trap 'rm -r "$folder"' EXIT
-status=0
-
-# Takes a name, and awk statements that print a program. In `times`, @ stands for 1, 2, 3 and so on.
-expect_to_give_up() {
-  awk 'function times(n, text,    i, line) {
-    for (i = 1; i <= n; i++) { line = text; gsub(/@/, i, line); print line }
-  }
-  BEGIN { '"$2"' }' > "$folder/in"
-  /usr/bin/time -o "$folder/cost" -f '%e %M' "$PROGRAM" --search < "$folder/in" > "$folder/out"
-  read -r seconds kilobytes < "$folder/cost"
-  echo "$1: $seconds s, $((kilobytes / 1024)) MiB,$(tail -1 "$folder/out" | cut -d: -f2)"
-  given_up=$(grep -c 'gave up after' "$folder/out" || true)
-  if [ "$given_up" != 3 ] || [ "${seconds%.*}" -ge 60 ] || [ "$kilobytes" -ge 1000000 ]; then
-    echo "  FAILED"
-    status=1
-  fi
-}
+. "$(dirname "$0")/../test/giving_up.sh"
 
 forever='repeat 9000000000000000000'
 

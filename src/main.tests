@@ -745,6 +745,29 @@ test "the search goes on past a broken invariant or assumption, and past an over
   })
 }
 
+test "a small search of sleepers that assume many counters is complete" with scenarios {
+  names = List.filled_by(65, at => "m{at}")
+  input = names.map(name => "counter {name} = 0\n").join("")
+    + "counter n = 0 condition shut: 0 > 1 condition c: 0 == 0 + {names.join(" + ")}\n"
+    + `
+      task s0, s1, s2 { enter { wait until c; wait until shut } }
+      task t0 { repeat 3 { enter { if waiting(shut) == 3 { n = n + n + 0 } else { wait until shut } } } }
+      task t1 { repeat 3 { enter { if waiting(shut) == 3 { n = n + n + 1 } else { wait until shut } } } }
+      `
+
+  stdout = """
+    SEARCH OF EVERY ORDER
+      handoff: asleep forever, with --order s0,s1,t0,s2,t1
+      continue: asleep forever, with --order s0,s1,t0,s2,t1
+      automatic: asleep forever, with --order s0,s1,t0,s2,t1
+
+    """
+
+  with_tool(() => {
+    expect run_command("--search", input: input) == CommandResult { stdout }
+  })
+}
+
 test "--search is refused with --order or --trace" with scenarios {
   with_tool(() => {
     outcome = run_command("--search {each("--trace", "--order ann", "--order=")} stolen")
