@@ -90,4 +90,19 @@ expect_to_give_up 'deep loops' '
   print "counter n = 0  task t { enter { '"$forever"' {"
   times(990, "repeat 1 {"); print "n += 1"; times(993, "}")'
 
+expect_to_give_up 'the smallest runs that never meet' '
+  print "counter n = 0"; times(2, "task t@ { repeat 30 { enter { n = n + n + @ } } }")'
+
+expect_to_give_up 'long code beside many runs' '
+  print "counter n = 0"; times(4, "task t@ { repeat 9 { enter { n = n + n + n + n + @ } } }")
+  print "task u { enter { if n < 0 {"; times(2000000, "n = n - n"); print "} } }"'
+
+expect_to_give_up 'masks that are too large to build' '
+  times(200000, "counter n@ = 0  condition c@: n@ > 0")
+  print "task t { '"$forever"' { enter {} } }"'
+
+expect_to_give_up 'a first run that is too large to build' '
+  print "task t"; times(200000, ", t@"); print "{"
+  times(990, "repeat 2 {"); print "enter {}"; times(991, "}")'
+
 exit $status

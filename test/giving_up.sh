@@ -8,8 +8,12 @@ status=0
 # Sets status to 1 unless the search gives up within a minute and 900 MB.
 expect_to_give_up() {
   case $1 in *"${ONLY:-}"*) ;; *) return ;; esac
-  awk 'function times(n, text,    i, line) {
-    for (i = 1; i <= n; i++) { line = text; gsub(/@/, i, line); print line }
+  awk 'function times(n, text,    i, parts, count, at) {
+    count = split(text, parts, "@")
+    for (i = 1; i <= n; i++) {
+      for (at = 1; at < count; at++) printf "%s%d", parts[at], i
+      print parts[count]
+    }
   }
   function nots(n,    text) { while (n-- > 0) text = text "not "; return text }
   BEGIN { '"$2"' }' > "$folder/in"
