@@ -26,10 +26,10 @@ Rules 1 to 9 and 13 hold in every order of turns.
     If it gave up after n turns, such a trouble shows in no order's first n turns.
 11. Each order that the search prints, given to `--order`, leads to that trouble under that
     discipline, though an overflow still costs that report, and it can't show a step past the limit.
-12. A search stops by itself, and the same program always gets the same output.
+12. A search of a program of any shape stops by itself, within about a minute and a gigabyte. The
+    same program always gets the same output.
 13. `waiting(c)` is always the number of tasks that are asleep on `c`.
 14. A program pays nothing toward the search's limit for a count of sleepers that it doesn't read.
-    So one with no `waiting(…)` gets the same output as it always did, even if a search gives up.
 15. The kind of line end never changes a report or a complaint.
 
 ## Other rules
@@ -75,4 +75,6 @@ Rules 1 to 9 and 13 hold in every order of turns.
   names are checked after the program is read, so a mistake in the program is reported first.
 - Each discipline has the search's whole limit to itself. One that gives up after n turns still
   lists what it had found in turn n + 1, even if it couldn't finish that turn.
+- The program's own memory counts toward the search's limit. If there's no room left to begin, each
+  discipline gives up after 0 turns.
 - The line for giving up has one form for every number, so it can say "0 turns" or "1 turns".

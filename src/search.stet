@@ -37,9 +37,12 @@ pub fn search(program: Program, discipline: Discipline, limits: Limits = Limits 
   // Each order that it finds, given to `--order`, leads to that trouble.
   claim are_real(result.findings, program, discipline)
 
+  // Even the first branch may be too costly to build.
+  var budget = Budget(program, limits)
+  if budget.steps_allowed() == 0 { return Survey { findings: [], gave_up_after: 0 } }
+
   var findings = List<Finding>(), trail = Trail(), seen = Set<List<u8>>()
   var leads = Deque.of([Lead { branch: Branch(program, discipline) }])
-  var budget = Budget(program, limits)
   budget.hold_branch()
   while leads.pop_front() is some(lead) {
     spec run = Run { program, discipline, order: trail.order_at(lead.link) }

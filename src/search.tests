@@ -101,7 +101,7 @@ test "a search gives up in a turn that's too long, and keeps what it had found" 
 
 test "a search gives up when its positions take too much memory" {
   program = compile(`task ann { repeat 9223372036854775807 { enter {} } }`)
-  expect search(program, :handoff, Limits { bytes: 100_000 }).gave_up_after is some(400..=500)
+  expect search(program, :handoff, Limits { bytes: 100_000 }).gave_up_after is some(350..=400)
 }
 
 // This looks at what the report would say, and needs no model, so the programs can be larger.

@@ -11,6 +11,15 @@ expect_no_trouble() {
 expect_no_trouble "$examples/philosophers.mon"
 expect_no_trouble "$examples/buffer.mon"
 
+# README.md says that the philosophers can eat four times each.
+sed 's/repeat 2/repeat 4/' "$examples/philosophers.mon" > hungry.mon
+expect_no_trouble hungry.mon
+
+for example in "$examples"/*.mon; do
+  "$PROGRAM" --search "$example" > out
+  if grep 'gave up' out; then exit 1; fi
+done
+
 # Twelve tasks can reach a barrier in 479 million orders.
 cat > barrier.mon <<'END'
 counter arrived = 0  condition all_here: arrived == 12
