@@ -17,4 +17,8 @@ expect_sleepers_to_give_up 10 65
 expect_sleepers_to_give_up 20 33
 expect_sleepers_to_give_up 20 1025
 
+expect_to_give_up '2,000 invariants of 900 nots' '
+  print "counter n = 0  task t { repeat 1000 { enter {} } }"
+  times(2000, "invariant i@: " nots(900) "n == 0")'
+
 exit $status
