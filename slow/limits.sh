@@ -1,6 +1,6 @@
 #!/bin/sh
 # Gives --search programs of many shapes that are all too large. Each has to give up within a minute
-# and 900 MB. This takes a few minutes.
+# and 900 MB. This takes about a quarter of an hour.
 #
 #     stet build -o tmp/whoruns && PROGRAM=tmp/whoruns slow/limits.sh
 set -eu
@@ -104,5 +104,40 @@ expect_to_give_up 'masks that are too large to build' '
 expect_to_give_up 'a first run that is too large to build' '
   print "task t"; times(200000, ", t@"); print "{"
   times(990, "repeat 2 {"); print "enter {}"; times(991, "}")'
+
+expect_to_give_up 'masks that are slow to build' '
+  times(900000, "counter n@ = 0"); print "task t { '"$forever"' { enter {"
+  times(400000, "if n900000 == 0 and n900000 == 0 {}"); print "} } }"'
+
+expect_to_give_up 'a long name in a long order' '
+  print "counter n = 0  invariant small: n < 3000000"
+  printf "task t"; for (i = 0; i < 100000; i++) printf "o"
+  print " { '"$forever"' { enter { n += 1 } } }"'
+
+# Tests of each form and size, in each place where one is worked out again and again. Each is true,
+# and needs all of its parts. The larger ones don't fit in the processor's caches.
+for parts in 900 18000 540000; do
+  for form in nots ands terms; do
+    start='print "counter n = 0"'
+    case $form in
+      nots) rest='times('$parts' / 900, "and " nots(900) "n >= 0")' ;;
+      ands) rest='times('$parts' / 2, "and 0 < @")' ;;
+      terms)
+        start="$start; times($parts, \"counter m@ = 0\")"
+        rest='for (i = 0; i < '$parts'; i++) print "- m" (1 + i * 7919 % '$parts')' ;;
+    esac
+    formula="print \"n >= 0\"; $rest"
+
+    expect_to_give_up "$parts $form in an invariant" "$start"'
+      print "invariant i:"; '"$formula"'; print "task t { '"$forever"' { enter {} } }"'
+
+    expect_to_give_up "$parts $form in an if" "$start"'
+      print "task t { enter { '"$forever"' { if"; '"$formula"'; print "{} } } }"'
+
+    expect_to_give_up "$parts $form in a wait" "$start"'
+      print "condition c:"; '"$formula"'
+      print "task t { enter { '"$forever"' { wait until c } } }"'
+  done
+done
 
 exit $status

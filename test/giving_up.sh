@@ -17,8 +17,9 @@ expect_to_give_up() {
   }
   function nots(n,    text) { while (n-- > 0) text = text "not "; return text }
   BEGIN { '"$2"' }' > "$folder/in"
+  # An order's names could otherwise fill the disk.
   /usr/bin/time -q -o "$folder/cost" -f '%e %M %x' \
-    timeout 60 "$PROGRAM" --search < "$folder/in" > "$folder/out" || true
+    timeout 60 "$PROGRAM" --search < "$folder/in" | head -c 1000000000 > "$folder/out"
   read -r seconds kilobytes code < "$folder/cost"
   megabytes=$((kilobytes * 1024 / 1000000))
   echo "$1: $seconds s, $megabytes MB,$(tail -1 "$folder/out" | cut -d: -f2 | cut -c-60)"
