@@ -38,7 +38,7 @@ pub fn Budget.new(program: Program, limits: Limits) -> Budget {
   held = branch_bytes(program, :played) + queue_bytes_per_branch
   Budget {
     step_work: step_work(program),
-    turn_work: branch_bytes(program, :copied),
+    turn_work: turn_work(program),
     branch_bytes: held,
     work_left: limits.work,
     bytes_left: limits.bytes - shared_bytes(program) - spare_branches * held,
@@ -50,7 +50,6 @@ pub fn Budget.steps_allowed(self) -> Int {
   if @work_left < 0 or @bytes_left < 0 { 0 } else { @work_left / @step_work }
 }
 
-// A turn is played on a copy of a branch.
 pub fn Budget.pay_for_turn(edit self, steps: Int) { @work_left -= @turn_work + steps * @step_work }
 
 pub fn Budget.hold_branch(edit self) {
@@ -75,7 +74,18 @@ fn step_work(program: Program) -> Int {
   }
 
   watched = program.tests.sum(test_size) + program.invariants.sum(test_size)
-  150 + 50 * largest + 5 * min(jumps, 2 * max_nesting) + 12 * watched + mask_words(program)
+  test_work = (50 * largest + 20 * watched) * cache_penalty(program)
+  150 + test_work + 5 * min(jumps, 2 * max_nesting) + mask_words(program)
+}
+
+// Each part of a test has its own block of memory. As the tests outgrow the processor's caches, a
+// part comes to take about ten times as long.
+fn cache_penalty(program: Program) -> Int { min(1 + size_of_all_tests(program) / 2000, 10) }
+
+// A turn is played on a copy of a branch, and each trouble's order may print its task's name.
+fn turn_work(program: Program) -> Int {
+  longest_name = program.task_names.map(name => name.size).max() else 0
+  branch_bytes(program, :copied) + 20 * longest_name
 }
 
 // Each condition has a mask, and there's one of the counters that have changed.
