@@ -1,7 +1,9 @@
 # Notes
 
 ## Open questions
-None.
+- Should a program's file have a largest size? Reading one can take 50 times its size, so one of
+  over 20 MB can pass rule 12's gigabyte before its search begins. No ticket gives such a limit, so
+  there's none.
 
 ## Rules that must always hold
 Rules 1 to 9 and 13 hold in every order of turns.

@@ -135,9 +135,11 @@ than two copies of its code. Each example takes under a second.
 
 Each discipline gets 30 billion units of work and 900 MB. Both are estimated from the program, on
 the high side, so the output is the same on every machine (src/budget.stet). For a small program,
-that's a few million turns or some tens of millions of steps, with about 150,000 unfinished runs
-held at once. Five philosophers can eat four times each, but not five. A larger program gets fewer.
-The slowest search that was measured took about 30 seconds in all, and the largest 700 MB.
+that's a few million turns or some tens of millions of steps, with about 100,000 unfinished runs
+held at once. Five philosophers can eat four times each, but not five. A larger program gets fewer,
+and its own memory counts too. The slowest search that was measured took about 30 seconds in all,
+and the largest about 600 MB. Reading the program comes first and has no limit: it can take 50 times
+the file's size.
 
 At the limit, a discipline prints what it found, and a line such as `gave up after 12 turns`. Every
 order of up to that many turns was tried.
@@ -268,8 +270,9 @@ found. That covers what the proofs leave out:
 For the search, the model runs small made-up programs in every order, one by one. That checks that
 no trouble is missed, that each order is the shortest and wins its ties, and that a search that
 gives up has tried the turns that it says. Examples check which orders are only followed once, and
-how the findings are printed. slow/limits.sh measures the time and memory of some searches that give
-up. Others take more: REVIEWS.md has one of 1.6 GB, and one of over two minutes.
+how the findings are printed. The estimate of an unfinished run's memory is checked against what
+made-up shapes of program allocate. test/limits.sh and slow/limits.sh measure the time and memory of
+over 50 searches that give up.
 
 Examples check the parser's complaints and the exit codes. The complaints about `while` and about a
 sum's signs are also tried all through made-up programs. So are mixed line ends, which have to change

@@ -1,6 +1,6 @@
 #!/bin/sh
 # Gives --search programs of many shapes that are all too large. Each has to give up within a minute
-# and 900 MB. This takes about a quarter of an hour.
+# and 900 MB. This takes about five minutes.
 #
 #     stet build -o tmp/whoruns && PROGRAM=tmp/whoruns slow/limits.sh
 set -eu
