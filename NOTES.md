@@ -1,8 +1,8 @@
 # Notes
 
 ## Open questions
-- Should a program's file have a largest size? Reading one can take 50 times its size, so one of
-  over 20 MB can pass rule 12's gigabyte before its search begins. No ticket gives such a limit, so
+- Should a program's file have a largest size? Reading one can take 75 times its size, so one of
+  over 13 MB can pass rule 12's gigabyte before its search begins. No ticket gives such a limit, so
   there's none.
 
 ## Rules that must always hold

@@ -138,8 +138,8 @@ the high side, so the output is the same on every machine (src/budget.stet). For
 that's a few million turns or some tens of millions of steps, with about 100,000 unfinished runs
 held at once. Five philosophers can eat four times each, but not five. A larger program gets fewer,
 and its own memory counts too. The slowest search that was measured took about 30 seconds in all,
-and the largest about 600 MB. Reading the program comes first and has no limit: it can take 50 times
-the file's size.
+and the largest about 600 MB. Reading the program comes first and has no limit: it can take about 75
+times the file's size.
 
 At the limit, a discipline prints what it found, and a line such as `gave up after 12 turns`. Every
 order of up to that many turns was tried.
@@ -255,8 +255,8 @@ show that the command never crashes, that it comes to an end, or how much time a
 The rest is only tested, against a model: a second, simpler version of the rules. On made-up
 programs that use every kind of statement, sum and test, with and without `--order`, the model
 checks every byte that `--trace` and the report print. Without `--order` it checks the queues after
-each step too. It also stops runs at small limits, around the steps at which they end or something is
-found. That covers what the proofs leave out:
+each step too. It also stops runs at small limits, around the steps at which they end or something
+is found. That covers what the proofs leave out:
 - that the text is read rightly, and that each `waiting(c)` reads the count that's kept for `c`
 - that a task follows its code and finishes only at its end. That includes what an assignment
   stores, and that after a false wakeup `wait until` sleeps again while `wait unless` runs on
@@ -275,5 +275,5 @@ made-up shapes of program allocate. test/limits.sh and slow/limits.sh measure th
 over 50 searches that give up.
 
 Examples check the parser's complaints and the exit codes. The complaints about `while` and about a
-sum's signs are also tried all through made-up programs. So are mixed line ends, which have to change
-neither a program nor a complaint. A counter's overflow is checked at run time.
+sum's signs are also tried all through made-up programs. So are mixed line ends, which have to
+change neither a program nor a complaint. A counter's overflow is checked at run time.
