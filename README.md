@@ -229,11 +229,11 @@ These hold for every program, once it has been read, at each step of a run in an
   the order that they were signaled.
 - A run ends exactly when the monitor is free, the entry and urgent queues are empty, and automatic
   rechecking has nobody to wake. It fails only on an assignment that doesn't fit in 64 bits.
-- Outside a search, no run takes more than 10,000,000 steps.
+- Outside a search, no run takes more steps than its limit. That this is 10,000,000 is only tested.
 
 These hold for the findings that the report is written from. "First" and "none" are about the steps
 that were taken, and the broken assumptions whose last row is among them.
-- A discipline is called stopped exactly if it took 10,000,000 steps and a task could still run.
+- A discipline is called stopped exactly if it reached its limit and a task could still run.
   Otherwise it ran to its end. The final counters are those after its last step.
 - The disciplines take different steps at the first difference, and the same ones before it. If none
   is found, there's none. Each one's queues and counters are those just after that step.
