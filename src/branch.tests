@@ -1,20 +1,14 @@
 import ./model
 import ./program { compile }
-import ./sketch { Sketch }
+import ./sketch { Sketch, SketchKind }
 
 test "each turn has the plain model's choices and troubles" (
   seed: u64,
-  has_several_waits: Bool,
+  kind: SketchKind,
   discipline: Discipline,
 ) {
   has_counts = each(false, true)
-  plain = if has_several_waits {
-    Sketch.with_several_waits(seed, has_counts)
-  } else {
-    Sketch(seed, has_counts)
-  }
-
-  drawn = plain.with_invariants(seed, has_counts)
+  drawn = Sketch.of_kind(kind, seed, has_counts).with_invariants(seed, has_counts)
   history = model.history(drawn, discipline, drawn.made_up_order(seed))
   troubles = model.all_troubles(drawn, history)
   turns = history.forks.map(fork => fork.task)

@@ -1,7 +1,7 @@
 import ./model
 import ./monitor { Discipline }
 import ./program { compile }
-import ./sketch { Sketch }
+import ./sketch { Sketch, SketchKind }
 import ./summary { summarize }
 
 data Found { cause: Int, end: Int, start: Int, ending: Ending }
@@ -17,13 +17,7 @@ fn found(lapse: Lapse) -> Found {
 
 test "the first lapse is the earliest in the plain model's history" {
   seed = u64(each(0..300))
-  has_counts = each(false, true)
-  drawn = if each(false, true) {
-    Sketch.with_several_waits(seed, has_counts)
-  } else {
-    Sketch(seed, has_counts)
-  }
-
+  drawn = Sketch.of_kind(each(SketchKind.all), seed, has_counts: each(false, true))
   discipline = each(Discipline.all)
   history = model.history(drawn, discipline)
   if history.overflow is not none { return }  // Such a run has no summary.

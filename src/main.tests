@@ -2,7 +2,7 @@
 import server/scenarios { CommandResult, run_command, start_command }
 import ./model
 import ./printout
-import ./sketch { Sketch }
+import ./sketch { Sketch, SketchKind }
 import ./monitor { Discipline }
 
 const stolen: [u8] = embed "../examples/stolen.mon"
@@ -164,16 +164,10 @@ test "a trace lists every step of each run, ahead of the report" with scenarios 
 
 test "all that's printed for a made-up program agrees with the plain model" (
   seed: u64,
-  has_several_waits: Bool,
+  kind: SketchKind,
 ) with scenarios {
   has_counts = each(false, true)
-  plain = if has_several_waits {
-    Sketch.with_several_waits(seed, has_counts)
-  } else {
-    Sketch(seed, has_counts)
-  }
-
-  drawn = plain.with_invariants(seed, has_counts)
+  drawn = Sketch.of_kind(kind, seed, has_counts).with_invariants(seed, has_counts)
   with_tool(() => {
     expect run_command("--trace", input: drawn.source()) == printout.with_trace(drawn)
   })
@@ -550,16 +544,10 @@ test "a name that can't have the turn is dropped, and then the list runs out" wi
 test "all that's printed for a made-up order agrees with the plain model" (
   seed: u64,
   order_seed: u64,
-  has_several_waits: Bool,
+  kind: SketchKind,
 ) with scenarios {
   has_counts = each(false, true)
-  plain = if has_several_waits {
-    Sketch.with_several_waits(seed, has_counts)
-  } else {
-    Sketch(seed, has_counts)
-  }
-
-  drawn = plain.with_invariants(seed, has_counts)
+  drawn = Sketch.of_kind(kind, seed, has_counts).with_invariants(seed, has_counts)
   turns = drawn.made_up_order(order_seed)
   names = turns.map(task => "t{task}").join(",")
   with_tool(() => {
@@ -585,16 +573,10 @@ fn traced_as_far_as(source: Str, turns: [Size], max_steps: Size) -> CommandResul
 
 test "all that's printed for a run that's stopped at any step agrees with the plain model" (
   seed: u64,
-  has_several_waits: Bool,
+  kind: SketchKind,
   has_counts: Bool,
 ) {
-  plain = if has_several_waits {
-    Sketch.with_several_waits(seed, has_counts)
-  } else {
-    Sketch(seed, has_counts)
-  }
-
-  drawn = plain.with_invariants(seed, has_counts)
+  drawn = Sketch.of_kind(kind, seed, has_counts).with_invariants(seed, has_counts)
   turns = drawn.made_up_order(seed)
 
   // A limit matters most on either side of a step at which something ends or is found. The

@@ -1,6 +1,6 @@
 import ./model
 import ./program { compile }
-import ./sketch { Sketch }
+import ./sketch { Sketch, SketchKind }
 import ./summary { summarize }
 
 // Runs the plain model from start to end in every order, and lists every trouble of every run.
@@ -107,17 +107,12 @@ test "a search gives up when its positions take too much memory" {
 // This looks at what the report would say, and needs no model, so the programs can be larger.
 test "each order that's found shows its trouble when it's replayed" (
   seed: u64,
-  has_several_waits: Bool,
+  kind: SketchKind,
   discipline: Discipline,
 ) {
   has_counts = each(false, true)
-  plain = if has_several_waits {
-    Sketch.with_several_waits(seed, has_counts)
-  } else {
-    Sketch(seed, has_counts)
-  }
-
-  program = compile(plain.with_invariants(seed, has_counts).source())
+  drawn = Sketch.of_kind(kind, seed, has_counts).with_invariants(seed, has_counts)
+  program = compile(drawn.source())
   for found in search(program, discipline, Limits { work: 10_000_000 }).findings {
     // A later overflow still costs the report.
     summary = summarize(program, discipline, found.order) catch _ { continue }

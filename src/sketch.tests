@@ -84,6 +84,15 @@ pub fn Sketch.with_several_waits(seed: u64, has_counts: Bool = false) -> Sketch 
   }
 }
 
+pub type SketchKind = plain | several_waits
+
+pub fn Sketch.of_kind(kind: SketchKind, seed: u64, has_counts: Bool) -> Sketch {
+  match kind {
+    :plain => Sketch(seed, has_counts)
+    :several_waits => Sketch.with_several_waits(seed, has_counts)
+  }
+}
+
 // These have few enough orders to try one by one: three or four tasks, which enter once or twice.
 pub fn Sketch.small(seed: u64, has_counts: Bool = false) -> Sketch {
   var artist = Artist { rng: random.new(seed), has_counts }
