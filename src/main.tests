@@ -9,7 +9,7 @@ const stolen: [u8] = embed "../examples/stolen.mon"
 const early: [u8] = embed "../examples/early.mon"
 const forgotten: [u8] = embed "../examples/forgotten.mon"
 
-fn with_tool(scene: fn()) {
+pub fn with_tool(scene: fn()) {
   scenarios.run(
     main,
     autostart: false,
@@ -388,159 +388,6 @@ test "an invariant can be false just while its task hands the monitor over" with
   })
 }
 
-test "an order shows a lost wakeup that the usual one doesn't" with scenarios {
-  input = """
-    counter items = 0
-    condition filled: items > 0
-    task cook \{ repeat 2 \{ enter \{ items += 1; if items == 1 \{ signal filled } } } }
-    task ann, bob \{ enter \{ wait until filled; items -= 1 } }
-    """
-
-  stdout = """
-    STEP  handoff                     continue                     automatic
-       1   4: ann enters               4: ann enters                4: ann enters
-       2   4: ann sleeps on filled     4: ann sleeps on filled      4: ann sleeps on filled
-       3   4: bob enters               4: bob enters                4: bob enters
-       4   4: bob sleeps on filled     4: bob sleeps on filled      4: bob sleeps on filled
-       5   3: cook enters              3: cook enters               3: cook enters
-       6   3: cook sets items to 1     3: cook sets items to 1      3: cook sets items to 1
-       7   3: cook finds its if true   3: cook finds its if true    3: cook finds its if true
-       8   3: cook hands over to ann   3: cook readies ann          3: cook signals, ignored
-       9   4: ann wakes, filled true   3: cook leaves               3: cook leaves
-      10   4: ann sets items to 0      3: cook enters               4: ann wakes, filled true
-      11   4: ann leaves               3: cook sets items to 2      4: ann sets items to 0
-      12   3: cook takes it back       3: cook finds its if false   4: ann leaves
-      13   3: cook leaves              3: cook leaves               3: cook enters
-      14   3: cook enters              4: ann wakes, filled true    3: cook sets items to 1
-      15   3: cook sets items to 1     4: ann sets items to 1       3: cook finds its if true
-      16   3: cook finds its if true   4: ann leaves                3: cook signals, ignored
-      17   3: cook hands over to bob                                3: cook leaves
-      18   4: bob wakes, filled true                                4: bob wakes, filled true
-      19   4: bob sets items to 0                                   4: bob sets items to 0
-      20   4: bob leaves                                            4: bob leaves
-      21   3: cook takes it back
-      22   3: cook leaves
-
-    FIRST BROKEN ASSUMPTION
-      handoff: none
-      continue: none
-      automatic: none
-
-    FIRST DIFFERENCE    handoff                 continue          automatic
-      step 8            cook hands over to ann  cook readies ann  cook signals, ignored
-      at line           3                       3                 3
-      inside            ann (woken)             cook              cook
-      urgent queue      cook                    -                 -
-      entry queue       -                       ann (woken)       -
-      asleep on filled  bob                     bob               ann
-                                                                  bob
-      value of items    1                       1                 1
-      who runs next     ann, cook, bob          cook, ann         cook, ann, cook
-
-    TOTALS                     handoff  continue  automatic
-      steps                         22        16         20
-      switches                       6         3          5
-      wakeups                        2         1          2
-        false, slept again           0         0          0
-        false, ran on                0         0          0
-      rechecks made                  -         -          3
-      rechecks saved by masks        -         -          2
-      final items                    0         1          0
-
-    ASLEEP FOREVER
-      continue: bob on filled, which is true: a wakeup was lost
-
-    """
-
-  with_tool(() => {
-    expect run_command("--trace --order ann,bob,cook,cook,ann", input: input)
-      == CommandResult { stdout }
-  })
-}
-
-test "a name that can't have the turn is dropped, and then the list runs out" with scenarios {
-  input = """
-    counter items = 0
-    condition filled: items > 0
-    invariant stock: items >= 0
-    task ann, bob, cy, di \{ enter \{ wait unless filled; items -= 1 } }
-    task cook \{ enter \{ items += 2; broadcast filled } }
-    """
-
-  stdout = """
-    STEP  handoff                     continue                     automatic
-       1   4: bob enters               4: bob enters                4: bob enters
-       2   4: bob sleeps on filled     4: bob sleeps on filled      4: bob sleeps on filled
-       3   4: ann enters               4: ann enters                4: ann enters
-       4   4: ann sleeps on filled     4: ann sleeps on filled      4: ann sleeps on filled
-       5   5: cook enters              5: cook enters               5: cook enters
-       6   5: cook sets items to 2     5: cook sets items to 2      5: cook sets items to 2
-       7   5: cook hands over to bob   5: cook readies bob          5: cook signals, ignored
-       8   4: bob wakes, filled true   5: cook readies ann          5: cook leaves
-       9   4: bob sets items to 1      5: cook leaves               4: bob wakes, filled true
-      10   4: bob leaves               4: di enters                 4: bob sets items to 1
-      11   5: cook takes it back       4: di finds filled true      4: bob leaves
-      12   5: cook hands over to ann   4: di sets items to 1        4: ann wakes, filled true
-      13   4: ann wakes, filled true   4: di leaves                 4: ann sets items to 0
-      14   4: ann sets items to 0      4: cy enters                 4: ann leaves
-      15   4: ann leaves               4: cy finds filled true      4: di enters
-      16   5: cook takes it back       4: cy sets items to 0        4: di sleeps on filled
-      17   5: cook leaves              4: cy leaves                 4: cy enters
-      18   4: di enters                4: bob wakes, filled FALSE   4: cy sleeps on filled
-      19   4: di sleeps on filled      4: bob sets items to -1
-      20   4: cy enters                4: bob leaves
-      21   4: cy sleeps on filled      4: ann wakes, filled FALSE
-      22                               4: ann sets items to -2
-      23                               4: ann leaves
-
-    FIRST BROKEN ASSUMPTION
-      handoff: none
-      continue: bob assumes filled, which stops being true at step 16
-        step 7   line 5  cook readies bob         filled is true
-        step 16  line 4  cy sets items to 0       <-- filled is false
-        step 18  line 4  bob wakes, filled FALSE  and runs on as if it were true
-      automatic: none
-
-    FIRST BROKEN INVARIANT
-      handoff: none
-      continue: stock is false at step 20, line 4: bob leaves
-      automatic: none
-
-    FIRST DIFFERENCE    handoff                 continue          automatic
-      step 7            cook hands over to bob  cook readies bob  cook signals, ignored
-      at line           5                       5                 5
-      inside            bob (woken)             cook              cook
-      urgent queue      cook                    -                 -
-      entry queue       cy                      cy                cy
-                        di                      di                di
-                                                bob (woken)
-      asleep on filled  ann                     ann               bob
-                                                                  ann
-      value of items    2                       2                 2
-      who runs next     bob, cook, ann          cook, di, cy      cook, bob, ann
-
-    TOTALS                     handoff  continue  automatic
-      steps                         21        23         18
-      switches                       8         6          6
-      wakeups                        2         2          2
-        false, slept again           0         0          0
-        false, ran on                0         2          0
-      rechecks made                  -         -          2
-      rechecks saved by masks        -         -          4
-      final items                    0        -2          0
-
-    ASLEEP FOREVER
-      handoff: di, cy on filled, which is false
-      automatic: di, cy on filled, which is false
-
-    """
-
-  with_tool(() => {
-    expect run_command("--trace --order bob,bob,ann,cook,ann,cook,di", input: input)
-      == CommandResult { stdout }
-  })
-}
-
 test "all that's printed for a made-up order agrees with the plain model" (
   seed: u64,
   order_seed: u64,
@@ -595,18 +442,6 @@ test "all that's printed for a run that's stopped at any step agrees with the pl
   }
 }
 
-test "an order with an empty name, or one that's no task's, is refused" with scenarios {
-  with_tool(() => {
-    for names in ["", ",ann", "ann,", "ann,,bob"] {
-      expect run_command("--trace --order={names} stolen")
-        == CommandResult { exit_code: 2, stderr: "whoruns: --order: a name is empty\n" }
-    }
-
-    expect run_command("--order ann,cook,bob,ann,items stolen")
-      == CommandResult { exit_code: 2, stderr: "whoruns: --order: there's no task `items`\n" }
-  })
-}
-
 test "a second --order doesn't replace the first" with scenarios {
   input = `
     counter items = 0
@@ -641,112 +476,6 @@ test "a second file is refused too, but a flag loses nothing by being repeated" 
   with_tool(() => {
     expect run_command("stolen early").exit_code == 2
     expect run_command("{flag} {flag} stolen") == run_command("{flag} stolen")
-  })
-}
-
-test "the search finds a lost wakeup that the usual order hides" with scenarios {
-  input = """
-    counter items = 0
-    condition filled: items > 0
-    task cook \{ repeat 2 \{ enter \{ items += 1; if items == 1 \{ signal filled } } } }
-    task ann, bob \{ enter \{ wait until filled; items -= 1 } }
-    """
-
-  stdout = """
-    SEARCH OF EVERY ORDER
-      handoff: none
-      continue: lost wakeup, with --order ann,bob,cook,cook,ann
-      automatic: none
-
-    """
-
-  with_tool(() => {
-    expect run_command("--search", input: input) == CommandResult { stdout }
-  })
-}
-
-test "in a tie, the search prints the order whose task was declared first" with scenarios {
-  input = """
-    counter items = 0
-    condition filled: items > 0
-    invariant stock: items >= 0
-    task zoe, bob \{ enter \{ wait unless filled; items -= 1 } }
-    task cook \{ enter \{ items += 1; signal filled } }
-    """
-
-  stdout = """
-    SEARCH OF EVERY ORDER
-      handoff: asleep forever, with --order zoe,bob,cook
-      continue: broken invariant, with --order zoe,cook,bob,zoe
-      continue: runs on a broken assumption, with --order zoe,cook,bob,zoe
-      continue: asleep forever, with --order cook,zoe,bob
-      automatic: asleep forever, with --order zoe,bob,cook
-
-    """
-
-  with_tool(() => {
-    expect run_command("--search", input: input) == CommandResult { stdout }
-  })
-}
-
-test "the search goes on past a broken invariant or assumption, and past an overflow"
-    with scenarios {
-  input = """
-    counter readers = 0
-    counter writers = 0
-    counter big = 9223372036854775806
-    condition no_writer: writers == 0
-    condition no_reader: readers == 0
-    invariant alone: writers <= 1
-    task rita \{
-      enter \{ wait until no_writer; readers += 1 }
-      enter \{ readers -= 1; broadcast no_reader }
-    }
-    task will, wes \{
-      enter \{ wait until no_writer; wait until no_reader; writers += 1 }
-      enter \{ big += writers; big -= writers; writers -= 1; broadcast no_writer }
-    }
-    """
-
-  stdout = """
-    SEARCH OF EVERY ORDER
-      handoff: broken invariant, with --order rita,will,wes,rita
-      handoff: runs on a broken assumption, with --order rita,will,wes,rita
-      handoff: overflow, with --order rita,will,wes,rita,will
-      continue: broken invariant, with --order rita,will,rita,wes,will
-      continue: runs on a broken assumption, with --order rita,will,rita,wes,will
-      continue: overflow, with --order rita,will,rita,wes,will,will
-      automatic: broken invariant, with --order rita,will,wes,rita
-      automatic: runs on a broken assumption, with --order rita,will,wes,rita
-      automatic: overflow, with --order rita,will,wes,rita,will
-
-    """
-
-  with_tool(() => {
-    expect run_command("--search", input: input) == CommandResult { stdout }
-  })
-}
-
-test "a small search of sleepers that assume many counters is complete" with scenarios {
-  names = List.filled_by(65, at => "m{at}")
-  input = names.map(name => "counter {name} = 0\n").join("")
-    + "counter n = 0 condition shut: 0 > 1 condition c: 0 == 0 + {names.join(" + ")}\n"
-    + `
-      task s0, s1, s2 { enter { wait until c; wait until shut } }
-      task t0 { repeat 3 { enter { if waiting(shut) == 3 { n = n + n + 0 } else { wait until shut } } } }
-      task t1 { repeat 3 { enter { if waiting(shut) == 3 { n = n + n + 1 } else { wait until shut } } } }
-      `
-
-  stdout = """
-    SEARCH OF EVERY ORDER
-      handoff: asleep forever, with --order s0,s1,t0,s2,t1
-      continue: asleep forever, with --order s0,s1,t0,s2,t1
-      automatic: asleep forever, with --order s0,s1,t0,s2,t1
-
-    """
-
-  with_tool(() => {
-    expect run_command("--search", input: input) == CommandResult { stdout }
   })
 }
 
