@@ -1,3 +1,5 @@
+import server/scenarios { CommandResult, run_command }
+import ./main { with_tool }
 import ./monitor { Discipline }
 import ./program { compile }
 import ./sketch { Sketch }
@@ -25,4 +27,62 @@ test "checking invariants changes no run, total or assumption" (seed: u64, disci
   }
 
   expect Summary { ..summarize(checked, discipline), first_violation: none } == unchecked
+}
+
+test "an invariant can be false just while its task hands the monitor over" with scenarios {
+  input = """
+    counter purse = 2
+    counter till = 0
+    counter invariant = 0
+    condition paid: till > 0
+    invariant whole: purse + till == 2
+    invariant capped: purse + till <= 2
+    task clerk \{ enter \{ wait until paid; invariant += 1 } }
+    task buyer \{ enter \{
+      till += 1
+      signal paid
+      purse -= 1
+    } }
+    """
+
+  stdout = """
+    FIRST BROKEN ASSUMPTION
+      handoff: none
+      continue: none
+      automatic: none
+
+    FIRST BROKEN INVARIANT
+      handoff: whole is false at step 5, line 10: buyer hands over to clerk
+      continue: none
+      automatic: none
+
+    FIRST DIFFERENCE      handoff                    continue             automatic
+      step 5              buyer hands over to clerk  buyer readies clerk  buyer signals, ignored
+      at line             10                         10                   10
+      inside              clerk (woken)              buyer                buyer
+      urgent queue        buyer                      -                    -
+      entry queue         -                          clerk (woken)        -
+      asleep on paid      -                          -                    clerk
+      value of purse      2                          2                    2
+      value of till       1                          1                    1
+      value of invariant  0                          0                    0
+      who runs next       clerk, buyer               buyer, clerk         buyer, clerk
+
+    TOTALS                     handoff  continue  automatic
+      steps                         11        10         10
+      switches                       3         2          2
+      wakeups                        1         1          1
+        false, slept again           0         0          0
+        false, ran on                0         0          0
+      rechecks made                  -         -          1
+      rechecks saved by masks        -         -          1
+      final purse                    1         1          1
+      final till                     1         1          1
+      final invariant                1         1          1
+
+    """
+
+  with_tool(() => {
+    expect run_command("", input: input) == CommandResult { stdout }
+  })
 }

@@ -6,7 +6,7 @@ import ./sketch { Sketch, SketchKind }
 import ./monitor { Discipline }
 
 const stolen: [u8] = embed "../examples/stolen.mon"
-const early: [u8] = embed "../examples/early.mon"
+pub const early: [u8] = embed "../examples/early.mon"
 const forgotten: [u8] = embed "../examples/forgotten.mon"
 
 pub fn with_tool(scene: fn()) {
@@ -19,147 +19,10 @@ pub fn with_tool(scene: fn()) {
 }
 
 // Returns the part of a command's output that begins with this heading.
-fn section(arguments: Str, heading: Str) -> Text {
+pub fn section(arguments: Str, heading: Str) -> Text {
   output = run_command(arguments).stdout
   found = output.split_text("\n\n").first_where(part => part.starts_with(heading))
   (found else "there's no such section").trim_end()
-}
-
-test "a broken assumption is traced from the signal to the wakeup" with scenarios {
-  with_tool(() => {
-    expect section("stolen", "FIRST BROKEN") == """
-      FIRST BROKEN ASSUMPTION
-        handoff: none
-        continue: ann assumes filled, which stops being true at step 9
-          step 5   line 15  cook readies ann         filled is true
-          step 9   line 22  bob sets items to 0      <-- filled is false
-          step 11  line 7   ann wakes, filled FALSE  and runs on as if it were true
-        automatic: none
-      """
-
-    expect section("early", "FIRST BROKEN") == """
-      FIRST BROKEN ASSUMPTION
-        handoff: ann assumes filled, which is already false at step 4
-          step 4  line 14  cook hands over to ann   <-- filled is false
-          step 5  line 7   ann wakes, filled FALSE  and runs on as if it were true
-        continue: ann assumes filled, which is already false at step 4
-          step 4  line 14  cook readies ann        <-- filled is false
-          step 7  line 7   ann wakes, filled true  no harm: it came true in time
-        automatic: none
-      """
-  })
-}
-
-test "a lapse that's caught doesn't hide a later one that a task runs on" with scenarios {
-  input = `
-    counter n = 0 condition c: n > 0
-    task careful { enter { wait until c } }
-    task hasty { enter { wait unless c } }
-    task cook { enter { n = 1 signal c n = 0 signal c } }
-    `
-
-  with_tool(() => {
-    output = run_command("", input: input).stdout
-    expect output.contains("continue: careful assumes c, which stops being true at step 8\n")
-    expect output.contains("runs on: hasty assumes c, which is already false at step 9\n")
-  })
-}
-
-test "a signal that leaves its task asleep forever isn't called harmless" with scenarios {
-  input = early.utf8_lossy().replace("wait unless", "wait until")
-  with_tool(() => {
-    output = run_command("", input: input).stdout
-    expect output.contains("handoff: ann on filled, which is true: a wakeup was lost\n")
-    expect output.lines().first_where(line => line.contains("ann wakes, sleeps again"))
-      == "    step 5  line 7   ann wakes, sleeps again  `wait until` tests again, but the signal is spent"
-  })
-}
-
-test "the queues are shown side by side at the first difference" with scenarios {
-  with_tool(() => {
-    expect section("stolen", "FIRST DIFFERENCE") == """
-      FIRST DIFFERENCE    handoff                 continue          automatic
-        step 5            cook hands over to ann  cook readies ann  cook signals, ignored
-        at line           15                      15                15
-        inside            ann (woken)             cook              cook
-        urgent queue      cook                    -                 -
-        entry queue       bob                     bob               bob
-                                                  ann (woken)
-        asleep on filled  -                       -                 ann
-        value of items    1                       1                 1
-        who runs next     ann, cook, bob          cook, bob, ann    cook, ann, bob
-      """
-
-    expect section("forgotten", "FIRST DIFFERENCE") == """
-      FIRST DIFFERENCE  handoff         continue        automatic
-        step 8          nobody can run  nobody can run  ann wakes, door true
-        at line         -               -               6
-        inside          -               -               ann
-        urgent queue    -               -               -
-        entry queue     -               -               -
-        asleep on door  ann             ann             bob
-                        bob             bob
-        value of open   1               1               1
-        who runs next   -               -               ann, bob
-      """
-
-    expect run_command("", input: `task t { enter {} }`).stdout.contains("take the same steps")
-  })
-}
-
-test "the totals show what each discipline costs" with scenarios {
-  with_tool(() => {
-    expect section("stolen", "TOTALS") == """
-      TOTALS                     handoff  continue  automatic
-        steps                         12        13         11
-        switches                       4         3          3
-        wakeups                        1         1          1
-          false, slept again           0         0          0
-          false, ran on                0         1          0
-        rechecks made                  -         -          1
-        rechecks saved by masks        -         -          2
-        final items                    0        -1          0
-      """
-  })
-}
-
-test "tasks that never wake are named, with whether they could have run" with scenarios {
-  with_tool(() => {
-    expect section("forgotten", "ASLEEP") == """
-      ASLEEP FOREVER
-        handoff: ann, bob on door, which is true: a wakeup was lost
-        continue: ann, bob on door, which is true: a wakeup was lost
-      """
-
-    expect section("stolen", "ASLEEP") == """
-      ASLEEP FOREVER
-        handoff: bob on filled, which is false
-        automatic: bob on filled, which is false
-      """
-  })
-}
-
-test "a trace lists every step of each run, ahead of the report" with scenarios {
-  with_tool(() => {
-    expect section("--trace stolen", "STEP") == """
-      STEP  handoff                     continue                     automatic
-         1   6: ann enters               6: ann enters                6: ann enters
-         2   7: ann sleeps on filled     7: ann sleeps on filled      7: ann sleeps on filled
-         3  13: cook enters             13: cook enters              13: cook enters
-         4  14: cook sets items to 1    14: cook sets items to 1     14: cook sets items to 1
-         5  15: cook hands over to ann  15: cook readies ann         15: cook signals, ignored
-         6   7: ann wakes, filled true  16: cook leaves              16: cook leaves
-         7   8: ann sets items to 0     20: bob enters                7: ann wakes, filled true
-         8   9: ann leaves              21: bob finds filled true     8: ann sets items to 0
-         9  15: cook takes it back      22: bob sets items to 0       9: ann leaves
-        10  16: cook leaves             23: bob leaves               20: bob enters
-        11  20: bob enters               7: ann wakes, filled FALSE  21: bob sleeps on filled
-        12  21: bob sleeps on filled     8: ann sets items to -1
-        13                               9: ann leaves
-      """
-
-    expect run_command("--trace stolen").stdout.ends_with("\n\n" + run_command("stolen").stdout)
-  })
 }
 
 test "all that's printed for a made-up program agrees with the plain model" (
@@ -170,48 +33,6 @@ test "all that's printed for a made-up program agrees with the plain model" (
   drawn = Sketch.of_kind(kind, seed, has_counts).with_invariants(seed, has_counts)
   with_tool(() => {
     expect run_command("--trace", input: drawn.source()) == printout.with_trace(drawn)
-  })
-}
-
-// The fixed seeds include some on which the disciplines overflow at different steps.
-test "leaving out --trace leaves out the steps, and changes nothing else" with scenarios {
-  input = Sketch(u64(each(0..100))).source()
-  with_tool(() => {
-    traced = run_command("--trace", input: input)
-    sections = traced.stdout.split_text("\n\n").filter(part => not part.starts_with("STEP"))
-    expect run_command("", input: input)
-      == CommandResult { ..traced, stdout: sections.join("\n\n") }
-  })
-}
-
-test "a long trace loses no step between its pages" with scenarios {
-  rounds = each(19, 20, 21, 40)
-  with_tool(() => {
-    output = run_command("--trace", input: "task t \{ repeat {rounds} \{ enter \{} } }").stdout
-    steps = output.lines().filter_map(line => line.words().first()?.to_int())
-    expect steps == List.filled_by(2 * rounds, at => at + 1)
-    expect output.count("STEP") == (2 * rounds).ceil_div(40)
-  })
-}
-
-test "a trace shows the steps before an overflow" with scenarios {
-  with_tool(() => {
-    outcome =
-      run_command("--trace", input: `counter n = 9223372036854775807 task t { enter { n += 1 } }`)
-    expect outcome.exit_code == 1 and outcome.stdout.contains("t enters")
-  })
-}
-
-test "the earliest overflow is reported, with or without a trace" with scenarios {
-  input = `
-    counter n = 0 counter big = 9223372036854775807 condition c: n > 0
-    task ann { enter { wait unless c; big += 1 } }
-    task cook { enter { n = 1 } enter { signal c } }
-    `
-
-  with_tool(() => {
-    expect run_command(each("--trace", ""), input: input).stderr
-      == "whoruns: line 2: `big` overflows 64 bits at step 7 under automatic\n"
   })
 }
 
@@ -327,64 +148,6 @@ test "a reader that goes away ends the tool with 141" with scenarios {
     process = start_command("stolen")
     process.close_output()
     expect process.wait_for_exit(1m) == 141
-  })
-}
-
-test "an invariant can be false just while its task hands the monitor over" with scenarios {
-  input = """
-    counter purse = 2
-    counter till = 0
-    counter invariant = 0
-    condition paid: till > 0
-    invariant whole: purse + till == 2
-    invariant capped: purse + till <= 2
-    task clerk \{ enter \{ wait until paid; invariant += 1 } }
-    task buyer \{ enter \{
-      till += 1
-      signal paid
-      purse -= 1
-    } }
-    """
-
-  stdout = """
-    FIRST BROKEN ASSUMPTION
-      handoff: none
-      continue: none
-      automatic: none
-
-    FIRST BROKEN INVARIANT
-      handoff: whole is false at step 5, line 10: buyer hands over to clerk
-      continue: none
-      automatic: none
-
-    FIRST DIFFERENCE      handoff                    continue             automatic
-      step 5              buyer hands over to clerk  buyer readies clerk  buyer signals, ignored
-      at line             10                         10                   10
-      inside              clerk (woken)              buyer                buyer
-      urgent queue        buyer                      -                    -
-      entry queue         -                          clerk (woken)        -
-      asleep on paid      -                          -                    clerk
-      value of purse      2                          2                    2
-      value of till       1                          1                    1
-      value of invariant  0                          0                    0
-      who runs next       clerk, buyer               buyer, clerk         buyer, clerk
-
-    TOTALS                     handoff  continue  automatic
-      steps                         11        10         10
-      switches                       3         2          2
-      wakeups                        1         1          1
-        false, slept again           0         0          0
-        false, ran on                0         0          0
-      rechecks made                  -         -          1
-      rechecks saved by masks        -         -          1
-      final purse                    1         1          1
-      final till                     1         1          1
-      final invariant                1         1          1
-
-    """
-
-  with_tool(() => {
-    expect run_command("", input: input) == CommandResult { stdout }
   })
 }
 

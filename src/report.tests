@@ -1,6 +1,58 @@
+import server/scenarios { run_command }
+import ./main { early, section, with_tool }
 import ./model
 import ./program { compile }
 import ./sketch { Sketch }
+
+test "a broken assumption is traced from the signal to the wakeup" with scenarios {
+  with_tool(() => {
+    expect section("stolen", "FIRST BROKEN") == """
+      FIRST BROKEN ASSUMPTION
+        handoff: none
+        continue: ann assumes filled, which stops being true at step 9
+          step 5   line 15  cook readies ann         filled is true
+          step 9   line 22  bob sets items to 0      <-- filled is false
+          step 11  line 7   ann wakes, filled FALSE  and runs on as if it were true
+        automatic: none
+      """
+
+    expect section("early", "FIRST BROKEN") == """
+      FIRST BROKEN ASSUMPTION
+        handoff: ann assumes filled, which is already false at step 4
+          step 4  line 14  cook hands over to ann   <-- filled is false
+          step 5  line 7   ann wakes, filled FALSE  and runs on as if it were true
+        continue: ann assumes filled, which is already false at step 4
+          step 4  line 14  cook readies ann        <-- filled is false
+          step 7  line 7   ann wakes, filled true  no harm: it came true in time
+        automatic: none
+      """
+  })
+}
+
+test "a lapse that's caught doesn't hide a later one that a task runs on" with scenarios {
+  input = `
+    counter n = 0 condition c: n > 0
+    task careful { enter { wait until c } }
+    task hasty { enter { wait unless c } }
+    task cook { enter { n = 1 signal c n = 0 signal c } }
+    `
+
+  with_tool(() => {
+    output = run_command("", input: input).stdout
+    expect output.contains("continue: careful assumes c, which stops being true at step 8\n")
+    expect output.contains("runs on: hasty assumes c, which is already false at step 9\n")
+  })
+}
+
+test "a signal that leaves its task asleep forever isn't called harmless" with scenarios {
+  input = early.utf8_lossy().replace("wait unless", "wait until")
+  with_tool(() => {
+    output = run_command("", input: input).stdout
+    expect output.contains("handoff: ann on filled, which is true: a wakeup was lost\n")
+    expect output.lines().first_where(line => line.contains("ann wakes, sleeps again"))
+      == "    step 5  line 7   ann wakes, sleeps again  `wait until` tests again, but the signal is spent"
+  })
+}
 
 // This looks at what became of the task, and not at how the report chooses its words.
 test "a broken assumption is only called harmless if its task gets past the wait rightly" {
@@ -235,4 +287,68 @@ test "a count of sleepers has no row, even between two counters" {
   rows = output.lines().map(line => line.words().list().join(" "))
   expect rows.filter(line => line.starts_with("value of") or line.starts_with("final"))
     == ["value of a 0 0 0", "value of b 6 6 6", "final a 0 0 0", "final b 6 6 6"]
+}
+
+test "the queues are shown side by side at the first difference" with scenarios {
+  with_tool(() => {
+    expect section("stolen", "FIRST DIFFERENCE") == """
+      FIRST DIFFERENCE    handoff                 continue          automatic
+        step 5            cook hands over to ann  cook readies ann  cook signals, ignored
+        at line           15                      15                15
+        inside            ann (woken)             cook              cook
+        urgent queue      cook                    -                 -
+        entry queue       bob                     bob               bob
+                                                  ann (woken)
+        asleep on filled  -                       -                 ann
+        value of items    1                       1                 1
+        who runs next     ann, cook, bob          cook, bob, ann    cook, ann, bob
+      """
+
+    expect section("forgotten", "FIRST DIFFERENCE") == """
+      FIRST DIFFERENCE  handoff         continue        automatic
+        step 8          nobody can run  nobody can run  ann wakes, door true
+        at line         -               -               6
+        inside          -               -               ann
+        urgent queue    -               -               -
+        entry queue     -               -               -
+        asleep on door  ann             ann             bob
+                        bob             bob
+        value of open   1               1               1
+        who runs next   -               -               ann, bob
+      """
+
+    expect run_command("", input: `task t { enter {} }`).stdout.contains("take the same steps")
+  })
+}
+
+test "the totals show what each discipline costs" with scenarios {
+  with_tool(() => {
+    expect section("stolen", "TOTALS") == """
+      TOTALS                     handoff  continue  automatic
+        steps                         12        13         11
+        switches                       4         3          3
+        wakeups                        1         1          1
+          false, slept again           0         0          0
+          false, ran on                0         1          0
+        rechecks made                  -         -          1
+        rechecks saved by masks        -         -          2
+        final items                    0        -1          0
+      """
+  })
+}
+
+test "tasks that never wake are named, with whether they could have run" with scenarios {
+  with_tool(() => {
+    expect section("forgotten", "ASLEEP") == """
+      ASLEEP FOREVER
+        handoff: ann, bob on door, which is true: a wakeup was lost
+        continue: ann, bob on door, which is true: a wakeup was lost
+      """
+
+    expect section("stolen", "ASLEEP") == """
+      ASLEEP FOREVER
+        handoff: bob on filled, which is false
+        automatic: bob on filled, which is false
+      """
+  })
 }
