@@ -1,9 +1,5 @@
 // These tests run the real main on a simulated machine.
 import server/scenarios { CommandResult, run_command, start_command }
-import ./model
-import ./printout
-import ./sketch { Sketch, SketchKind }
-import ./monitor { Discipline }
 
 const stolen: [u8] = embed "../examples/stolen.mon"
 pub const early: [u8] = embed "../examples/early.mon"
@@ -25,15 +21,19 @@ pub fn section(arguments: Str, heading: Str) -> Text {
   (found else "there's no such section").trim_end()
 }
 
-test "all that's printed for a made-up program agrees with the plain model" (
-  seed: u64,
-  kind: SketchKind,
-) with scenarios {
-  has_counts = each(false, true)
-  drawn = Sketch.of_kind(kind, seed, has_counts).with_invariants(seed, has_counts)
-  with_tool(() => {
-    expect run_command("--trace", input: drawn.source()) == printout.with_trace(drawn)
-  })
+// What `--trace` would print if the limit on steps were this one.
+pub fn traced_as_far_as(source: Str, turns: [Size], max_steps: Size) -> CommandResult {
+  program = compile(source)
+  var stdout = ""
+  {
+    write_timeline(program, turns, bytes => stdout.add(bytes.utf8_lossy()), max_steps)
+    stdout.add(report(program, turns, max_steps))
+  } catch Overflow(overflow) {
+    stderr = "whoruns: {overflow_message(program, overflow)}\n"
+    return CommandResult { exit_code: 1, stdout, stderr }
+  }
+
+  CommandResult { stdout }
 }
 
 test "standard input is read if there's no file, even with a byte-order mark and CR LF"
@@ -149,60 +149,6 @@ test "a reader that goes away ends the tool with 141" with scenarios {
     process.close_output()
     expect process.wait_for_exit(1m) == 141
   })
-}
-
-test "all that's printed for a made-up order agrees with the plain model" (
-  seed: u64,
-  order_seed: u64,
-  kind: SketchKind,
-) with scenarios {
-  has_counts = each(false, true)
-  drawn = Sketch.of_kind(kind, seed, has_counts).with_invariants(seed, has_counts)
-  turns = drawn.made_up_order(order_seed)
-  names = turns.map(task => "t{task}").join(",")
-  with_tool(() => {
-    expect run_command("--trace --order {names}", input: drawn.source())
-      == printout.with_trace(drawn, turns)
-  })
-}
-
-// What `--trace` would print if the limit on steps were this one.
-fn traced_as_far_as(source: Str, turns: [Size], max_steps: Size) -> CommandResult {
-  program = compile(source)
-  var stdout = ""
-  {
-    write_timeline(program, turns, bytes => stdout.add(bytes.utf8_lossy()), max_steps)
-    stdout.add(report(program, turns, max_steps))
-  } catch Overflow(overflow) {
-    stderr = "whoruns: {overflow_message(program, overflow)}\n"
-    return CommandResult { exit_code: 1, stdout, stderr }
-  }
-
-  CommandResult { stdout }
-}
-
-test "all that's printed for a run that's stopped at any step agrees with the plain model" (
-  seed: u64,
-  kind: SketchKind,
-  has_counts: Bool,
-) {
-  drawn = Sketch.of_kind(kind, seed, has_counts).with_invariants(seed, has_counts)
-  turns = drawn.made_up_order(seed)
-
-  // A limit matters most on either side of a step at which something ends or is found. The
-  // disciplines mostly first differ in the first 20 steps.
-  var edges: List<Int> = [1 + Int(seed % 20)]
-  for discipline in Discipline.all {
-    frames = model.history(drawn, discipline, turns).frames
-    edges.push(frames.size)
-    edges += model.all_lapses(drawn, frames).first_items(2).map(lapse => lapse.end.step)
-    edges += model.all_violations(drawn, frames).first_items(1).map(first => first.event.step)
-  }
-
-  for max_steps in Set.of(edges.flat_map(edge => [max(edge - 1, 1), edge, edge + 1])) {
-    expect traced_as_far_as(drawn.source(), turns, max_steps)
-      == printout.with_trace(drawn, turns, max_steps)
-  }
 }
 
 test "a second --order doesn't replace the first" with scenarios {
