@@ -1,7 +1,8 @@
-// These tests run the real main on a simulated machine.
+// Tests of the command's input, options and exit codes. They run the real main on a simulated
+// machine, and other subjects' tests import the helpers that do that.
 import server/scenarios { CommandResult, run_command, start_command }
 
-const stolen: [u8] = embed "../examples/stolen.mon"
+pub const stolen: [u8] = embed "../examples/stolen.mon"
 pub const early: [u8] = embed "../examples/early.mon"
 const forgotten: [u8] = embed "../examples/forgotten.mon"
 
@@ -41,67 +42,6 @@ test "standard input is read if there's no file, even with a byte-order mark and
   with_tool(() => {
     input = "\u{feff}" + stolen.utf8_lossy().replace("\n", "\r\n")
     expect run_command(each("", "-"), input: input) == run_command("stolen")
-  })
-}
-
-test "a lone CR ends a line and its comment" with scenarios {
-  text = """
-    counter items = 0
-    condition filled: items > 0
-    task ann \{ enter \{ wait unless filled; items -= 1 } }  # she waits
-    task cook \{ enter \{ items += 1; signal filled } }
-    task bob \{ enter \{ wait unless filled; items -= 1 } }
-
-    """
-
-  stdout = """
-    FIRST BROKEN ASSUMPTION
-      handoff: none
-      continue: ann assumes filled, which stops being true at step 9
-        step 5   line 4  cook readies ann         filled is true
-        step 9   line 5  bob sets items to 0      <-- filled is false
-        step 11  line 3  ann wakes, filled FALSE  and runs on as if it were true
-      automatic: none
-
-    FIRST DIFFERENCE    handoff                 continue          automatic
-      step 5            cook hands over to ann  cook readies ann  cook signals, ignored
-      at line           4                       4                 4
-      inside            ann (woken)             cook              cook
-      urgent queue      cook                    -                 -
-      entry queue       bob                     bob               bob
-                                                ann (woken)
-      asleep on filled  -                       -                 ann
-      value of items    1                       1                 1
-      who runs next     ann, cook, bob          cook, bob, ann    cook, ann, bob
-
-    TOTALS                     handoff  continue  automatic
-      steps                         12        13         11
-      switches                       4         3          3
-      wakeups                        1         1          1
-        false, slept again           0         0          0
-        false, ran on                0         1          0
-      rechecks made                  -         -          1
-      rechecks saved by masks        -         -          2
-      final items                    0        -1          0
-
-    ASLEEP FOREVER
-      handoff: bob on filled, which is false
-      automatic: bob on filled, which is false
-
-    """
-
-  with_tool(() => {
-    expect run_command("", input: text.replace("\n", "\r")) == CommandResult { stdout }
-  })
-}
-
-test "a complaint counts each kind of line end once" with scenarios {
-  input = "counter n = 0  # one\r\n# two\r\r\ntask ann \{\n\r  enter \{ n = n * 2 }\r}\r"
-  with_tool(() => {
-    expect run_command("", input: input) == CommandResult {
-      exit_code: 1,
-      stderr: "whoruns: line 6, column 17: a sum has only `+` and `-`\n",
-    }
   })
 }
 

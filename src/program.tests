@@ -1,4 +1,3 @@
-import random
 import ./sketch { Sketch }
 
 fn operations(body: Str) -> List<Operation> {
@@ -6,7 +5,7 @@ fn operations(body: Str) -> List<Operation> {
   program.code.map(instruction => instruction.operation)
 }
 
-fn complaint(text: Str) -> Text {
+pub fn complaint(text: Str) -> Text {
   _ = compile(text) catch e { return "{e.line}:{e.column}: {e.message}" }
   "none"
 }
@@ -53,30 +52,6 @@ test "mistakes are reported where they are" {
   expect complaint("task t \{ enter \{ wait c")
     == "1:23: expected `unless`, to test once, or `until`, to test again after waking"
   expect complaint("task t \{" + "repeat 1 \{".repeat(2000)).ends_with("nested more than 1000 deep")
-}
-
-// Gives each line an end of any kind.
-fn with_mixed_line_ends(text: Str, seed: u64) -> Text {
-  var rng = random.new(seed), mixed = ""
-  for at, line in text.split('\n').list() {
-    // An LF just after a CR would be part of the same line end.
-    ends: List<Text> = if mixed.ends_with("\r") { ["\r", "\r\n"] } else { ["\r", "\r\n", "\n"] }
-    if at > 0 { mixed.add(ends[rng.below(ends.size)]) }
-    mixed.add(line)
-  }
-
-  mixed
-}
-
-// All that's printed comes from the program or the complaint.
-test "the kind of line end changes no program and no complaint" (seed: u64, position: u16) {
-  source = Sketch(seed).with_invariants(seed).source().replace("\n", each("\n", " # a comment\n"))
-  expect compile(with_mixed_line_ends(source, seed)) == compile(source)
-
-  cut = Int(position) % source.size
-  for damaged in ["{source[..cut]}", "{source[..cut]}?{source[cut..]}"] {
-    expect complaint(with_mixed_line_ends(damaged, seed)) == complaint(damaged)
-  }
 }
 
 test "a product is refused at its sign" {

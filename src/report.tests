@@ -1,8 +1,16 @@
-import server/scenarios { run_command }
+import server/scenarios { CommandResult, run_command }
 import ./main { early, section, with_tool }
 import ./model
 import ./program { compile }
 import ./sketch { Sketch }
+
+test "a report is just its sections, with a blank line between them" with scenarios {
+  headings = ["FIRST BROKEN", "FIRST DIFFERENCE", "TOTALS", "ASLEEP"]
+  with_tool(() => {
+    sections = headings.map(heading => section("stolen", heading))
+    expect run_command("stolen") == CommandResult { stdout: sections.join("\n\n") + "\n" }
+  })
+}
 
 test "a broken assumption is traced from the signal to the wakeup" with scenarios {
   with_tool(() => {
