@@ -271,7 +271,7 @@ For the search, the model runs small made-up programs in every order, one by one
 no trouble is missed, that each order is the shortest and wins its ties, and that a search that
 gives up has tried the turns that it says. Examples check which orders are only followed once, and
 how the findings are printed. The estimate of an unfinished run's memory is checked against what
-made-up shapes of program allocate. test/limits.sh and slow/limits.sh measure the time and memory of
+made-up shapes of program allocate. test/search_limits.sh and slow/search_limits.sh measure the time and memory of
 over 50 searches that give up.
 
 Examples check the parser's complaints and the exit codes. The complaints about `while` and about a

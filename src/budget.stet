@@ -1,6 +1,6 @@
 // Limits a search's time and memory. Both are estimated from the program and not measured, so a
 // search stops at the same place on every machine. The estimates are meant to be on the high side
-// for a program of any shape, which budget.tests and slow/limits.sh check.
+// for a program of any shape, which budget.tests and slow/search_limits.sh check.
 import ./expression { Sum, Test }
 import ./program { Address, Program }
 import ./syntax { max_nesting }

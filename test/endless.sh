@@ -179,3 +179,30 @@ STOPPED EARLY
   continue: still running after 10000000 steps
   automatic: still running after 10000000 steps
 END
+
+# Two tasks would take ten million turns between them, and are stopped after a third of those.
+echo 'counter n = 0  task a, b { repeat 5000000 { enter { n += 1 } } }' > in
+expect_report <<'END'
+FIRST BROKEN ASSUMPTION
+  handoff: none
+  continue: none
+  automatic: none
+
+FIRST DIFFERENCE
+  None: all three disciplines take the same steps.
+
+TOTALS                      handoff  continue  automatic
+  steps                    10000000  10000000   10000000
+  switches                  3333333   3333333    3333333
+  wakeups                         0         0          0
+    false, slept again            0         0          0
+    false, ran on                 0         0          0
+  rechecks made                   -         -          0
+  rechecks saved by masks         -         -          0
+  final n                   3333333   3333333    3333333
+
+STOPPED EARLY
+  handoff: still running after 10000000 steps
+  continue: still running after 10000000 steps
+  automatic: still running after 10000000 steps
+END

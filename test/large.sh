@@ -1,16 +1,11 @@
 #!/bin/sh
-# Runs a long program, three crowded ones, a wide one, a deep one and a long order through $PROGRAM.
+# Runs three crowded programs, a wide one, a deep one and a long order through $PROGRAM.
 set -eu
 
 # Checks a row of the report in the file out, whatever its spacing.
 expect_row() {
   tr -s ' ' < out | grep -qxF -- " $1" || { echo "expected '$1', but got:"; tail -20 out; exit 1; }
 }
-
-# Two tasks would take ten million turns between them, and are stopped after a third of those.
-echo 'counter n = 0  task a, b { repeat 5000000 { enter { n += 1 } } }' | "$PROGRAM" > out
-expect_row 'switches 3333333 3333333 3333333'
-expect_row 'final n 3333333 3333333 3333333'
 
 # One broadcast wakes 100,000 tasks.
 awk 'BEGIN {

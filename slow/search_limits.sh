@@ -2,7 +2,7 @@
 # Gives --search programs of many shapes that are all too large. Each has to give up within a minute
 # and 900 MB. This takes about five minutes.
 #
-#     stet build -o tmp/whoruns && PROGRAM=tmp/whoruns slow/limits.sh
+#     stet build -o tmp/whoruns && PROGRAM=tmp/whoruns slow/search_limits.sh
 set -eu
 . "$(dirname "$0")/../test/giving_up.sh"
 

@@ -1,5 +1,5 @@
 #!/bin/sh
-# Checks that a few costly searches give up within their limits. slow/limits.sh has many more.
+# Checks that a few costly searches give up within their limits. slow/search_limits.sh has more.
 set -eu
 . "$(dirname "$0")/giving_up.sh"
 
