@@ -165,3 +165,18 @@ test "an order with an empty name, or one that's no task's, is refused" with sce
       == CommandResult { exit_code: 2, stderr: "whoruns: --order: there's no task `items`\n" }
   })
 }
+
+test "a name with a space before it is no task's" with scenarios {
+  with_tool(() => {
+    expect run_command("--order 'ann, bob'", input: `task ann, bob { enter {} }`)
+      == CommandResult { exit_code: 2, stderr: "whoruns: --order: there's no task ` bob`\n" }
+  })
+}
+
+test "a mistake in the program is reported ahead of one in the order" with scenarios {
+  stderr = "whoruns: line 1, column 6: this task never enters the monitor\n"
+  with_tool(() => {
+    expect run_command("--order nobody", input: `task ann { repeat 0 { enter {} } }`)
+      == CommandResult { exit_code: 1, stderr }
+  })
+}

@@ -1,12 +1,23 @@
 // What the command prints when a counter overflows outside a search.
-import server/scenarios { run_command }
+import server/scenarios { CommandResult, run_command }
 import ./main { with_tool }
 
 test "a trace shows the steps before an overflow" with scenarios {
+  input = """
+    counter n = 9223372036854775807
+    task t \{ enter \{ n += 1 } }
+    """
+
+  stdout = """
+    STEP  handoff       continue      automatic
+       1   2: t enters   2: t enters   2: t enters
+
+
+    """
+
+  stderr = "whoruns: line 2: `n` overflows 64 bits at step 2 under handoff\n"
   with_tool(() => {
-    outcome =
-      run_command("--trace", input: `counter n = 9223372036854775807 task t { enter { n += 1 } }`)
-    expect outcome.exit_code == 1 and outcome.stdout.contains("t enters")
+    expect run_command("--trace", input: input) == CommandResult { exit_code: 1, stdout, stderr }
   })
 }
 
