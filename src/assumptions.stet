@@ -54,7 +54,7 @@ spec fn touches(program: Program, action: Action, counter: Counter) -> Bool {
 }
 
 spec fn depends_on(program: Program, condition: Int, counter: Counter) -> Bool {
-  program.tests.get(condition) is some(formula) and reads(formula, counter)
+  program.condition_tests.get(condition) is some(formula) and reads(formula, counter)
 }
 
 // A task's wait, and the first step since then after which its condition was false.
@@ -69,7 +69,7 @@ pub type Assumptions {
   values: List<Int>,  // These are the counters just before the next step.
   ledger: Ledger,
 }
-  claim lists_reads(@condition_reads, @program.tests)
+  claim lists_reads(@condition_reads, @program.condition_tests)
   claim lists_reads(@choice_reads, @program.choice_tests)
   claim every counter, conditions in @readers {
     every condition: Condition {
@@ -101,7 +101,7 @@ pub spec fn Assumptions.has_seen(self, run: Run, step: Int) -> Bool {
 }
 
 pub fn Assumptions.new(program: Program) -> Assumptions {
-  condition_reads = counters_read(program.tests)
+  condition_reads = counters_read(program.condition_tests)
   var readers = List.filled(program.layout.initial_values.size, List<Condition>())
   for condition, counters in condition_reads {
     invariant every counter, conditions in readers {
@@ -134,7 +134,7 @@ pub fn Assumptions.new(program: Program) -> Assumptions {
     values: program.layout.initial_values,
     ledger: Ledger {
       latest: List.filled(program.task_names.size, Map()),
-      holders: List.filled(program.tests.size, Holders {}),
+      holders: List.filled(program.condition_tests.size, Holders {}),
     },
   }
 }
@@ -244,7 +244,7 @@ fn Assumptions.check_readers(edit self, counter: Counter, event: Event) {
 }
 
 fn Assumptions.is_met(self, condition: Condition) -> Bool {
-  @program.tests[condition].evaluate(@values)
+  @program.condition_tests[condition].evaluate(@values)
 }
 
 fn Ledger.assume(edit self, wait: Event, condition: Condition, counters: [Counter]) {

@@ -99,7 +99,7 @@ pub fn Budget.hold_position(edit self, size: Size) {
 // A step can run the largest instruction, go in and out of the deepest blocks, and look at every
 // condition, mask and invariant.
 fn step_work(program: Program) -> Int {
-  test_sizes = program.tests.map(test_size) + program.choice_tests.map(test_size)
+  test_sizes = program.condition_tests.map(test_size) + program.choice_tests.map(test_size)
   var largest = test_sizes.max() else 0, jumps = 0
   for instruction in program.code {
     match instruction.operation {
@@ -109,7 +109,7 @@ fn step_work(program: Program) -> Int {
     }
   }
 
-  watched = program.tests.sum(test_size) + program.invariants.sum(test_size)
+  watched = program.condition_tests.sum(test_size) + program.invariant_tests.sum(test_size)
   work_per_step
     + (work_per_run_part * largest + work_per_watched_part * watched) * cache_penalty(program)
     + work_per_jump * min(jumps, 2 * max_nesting)
@@ -129,7 +129,8 @@ fn turn_work(program: Program) -> Int {
 
 // Each condition has a mask, and there's one of the counters that have changed.
 fn mask_words(program: Program) -> Int {
-  (program.tests.size + 1) * program.layout.initial_values.size.ceil_div(counters_per_mask_word)
+  (program.condition_tests.size + 1)
+    * program.layout.initial_values.size.ceil_div(counters_per_mask_word)
 }
 
 // The program itself, and what the branches share: the masks, and a second copy of each condition.
@@ -143,7 +144,7 @@ fn shared_bytes(program: Program) -> Int {
     bytes_per_instruction + bytes_per_assigned_term * terms
   })
 
-  tests = size_of_all_tests(program) + program.tests.sum(test_size)
+  tests = size_of_all_tests(program) + program.condition_tests.sum(test_size)
   names + code + bytes_per_test_part * tests + bytes_per_mask_word * mask_words(program)
 }
 
@@ -153,7 +154,7 @@ fn branch_bytes(program: Program, state: BranchState) -> Int {
   by_start = task_bytes(program, state)
   bytes_per_branch
     + bytes_per_value * program.layout.initial_values.size
-    + bytes_per_condition * program.tests.size
+    + bytes_per_condition * program.condition_tests.size
     + program.starts.sum(start => by_start[start])
 }
 
@@ -161,7 +162,7 @@ fn branch_bytes(program: Program, state: BranchState) -> Int {
 // when they're emptied, so it counts for every condition that it may ever wait on. Its assumption
 // takes an entry in a map for each counter that the condition reads.
 fn task_bytes(program: Program, state: BranchState) -> Map<Address, Int> {
-  wait_bytes = program.tests.map(
+  wait_bytes = program.condition_tests.map(
     formula => state.bytes_per_wait + bytes_per_assumed_term * term_count(formula)
   )
   var by_start = Map<Address, Int>(), start: Address = 0, awaited = Set<Size>(), loops = 0
@@ -182,9 +183,9 @@ fn task_bytes(program: Program, state: BranchState) -> Map<Address, Int> {
 }
 
 fn size_of_all_tests(program: Program) -> Int {
-  program.tests.sum(test_size)
+  program.condition_tests.sum(test_size)
     + program.choice_tests.sum(test_size)
-    + program.invariants.sum(test_size)
+    + program.invariant_tests.sum(test_size)
 }
 
 // Counts a test's parts: each comparison, `and`, `or` and `not`, and each term of its sums.

@@ -13,7 +13,7 @@ pub data Violation { broken: Invariant, event: Event }
 pub spec fn is_violated(run: Run, broken: Int, step: Int) -> Bool {
   run.event(step) is some(event)
     and event.action is :left | :slept(_) | :woke(_, :slept_again) | :signaled(_, :handed_to(_))
-    and run.program.invariants.get(broken) is some(formula)
+    and run.program.invariant_tests.get(broken) is some(formula)
     and not is_true(formula, run.values(step))
 }
 
@@ -47,14 +47,14 @@ pub fn keep_first_violation(
   proved require is_first_violation(run, event.step - 1, first)
   claim is_first_violation(run, event.step, first)
 
-  if program.invariants.is_empty() or first is not none { return }
+  if program.invariant_tests.is_empty() or first is not none { return }
   first = violation_at(program, event, values)
 }
 
 // Returns the first invariant that the step leaves false, if it's a step that's checked.
 pub fn violation_at(program: Program, event: Event, values: [Int]) -> Violation? {
   if not gives_up_monitor(event.action) { return none }
-  broken = try program.invariants.find_where(formula => not formula.evaluate(values))
+  broken = try program.invariant_tests.find_where(formula => not formula.evaluate(values))
   Violation { broken, event }
 }
 

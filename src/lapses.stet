@@ -101,7 +101,7 @@ pub type Watch {
 // It has been given the run's steps up to this one.
 pub spec fn Watch.has_seen(self, run: Run, step: Int) -> Bool {
   identical(@layout, run.program.layout)
-    and @unbroken.size == run.program.tests.size
+    and @unbroken.size == run.program.condition_tests.size
     and @assumptions.has_seen(run, step)
     and @first == kept_lapse(run, :any_lapse, step)
     and @first_ran_on == kept_lapse(run, :ran_on, step)
@@ -112,7 +112,7 @@ pub fn Watch.new(program: Program) -> Watch {
   Watch {
     layout: program.layout,
     promises: List.filled(program.task_names.size, none),
-    unbroken: List.filled(program.tests.size, Deque()),
+    unbroken: List.filled(program.condition_tests.size, Deque()),
     assumptions: Assumptions(program),
   }
 }

@@ -92,14 +92,15 @@ pub type Machine {
 }
 
 pub fn Machine.new(program: Program, discipline: Discipline) -> Machine {
-  claim result.monitor.discipline == discipline, result.monitor.counters.tests == program.tests
+  claim result.monitor.discipline == discipline,
+    result.monitor.counters.tests == program.condition_tests
   claim result.monitor.counters.values == program.layout.initial_values
   claim identical(result.monitor.layout, program.layout)
   claim result.steps == 0, result.monitor.woken().size == 0, result.monitor.goes_to_entry()
 
   var contexts = program.starts.map(start => Context { at: start })
   for edit context in contexts { context.go_to(program, context.at) }
-  monitor = Monitor(discipline, contexts.size, program.layout, program.tests)
+  monitor = Monitor(discipline, contexts.size, program.layout, program.condition_tests)
   Machine { program, monitor, contexts }
 }
 

@@ -33,10 +33,10 @@ pub data Program {
   counter_names: Map<Counter, Text> = Map(),  // A tally has none.
   layout: Layout = Layout(),
   condition_names: List<Text> = [],
-  tests: List<Test> = [],
+  condition_tests: List<Test> = [],
   choice_tests: List<Test> = [],
   invariant_names: List<Text> = [],
-  invariants: List<Test> = [],
+  invariant_tests: List<Test> = [],
   task_names: List<Text> = [],
   starts: List<Address> = [],
   code: List<Instruction> = [],
@@ -67,7 +67,7 @@ fn Compiler.declaration(edit self) {
     condition = @program.condition_names.size
     @program.condition_names.push(@reader.declare(:condition, condition))
     @reader.demand(":")
-    @program.tests.push(@reader.condition_test(condition))
+    @program.condition_tests.push(@reader.condition_test(condition))
   } else if @reader.eat_keyword("invariant") {
     @invariant_declaration()
   } else if @reader.eat_keyword("task") {
@@ -81,7 +81,7 @@ fn Compiler.declaration(edit self) {
 
 fn Compiler.invariant_declaration(edit self) {
   offset = @reader.mark()
-  name = @reader.declare(:invariant, @program.invariants.size)
+  name = @reader.declare(:invariant, @program.invariant_tests.size)
   @reader.demand(":")
   formula = @reader.formula()
   if not formula.evaluate(@reader.layout.initial_values) {
@@ -89,7 +89,7 @@ fn Compiler.invariant_declaration(edit self) {
   }
 
   @program.invariant_names.push(name)
-  @program.invariants.push(formula)
+  @program.invariant_tests.push(formula)
 }
 
 // The tasks in one declaration share its code.

@@ -15,7 +15,7 @@ type Row = List<Text>
 pub fn report(program: Program, order: [Task] = [], max_steps: Size = step_limit) -> Text {
   summaries = summarize_all(program, order, max_steps)
   var sections: List<Text> = [lapse_section(program, summaries)]
-  if not program.invariants.is_empty() { sections.push(invariant_section(program, summaries)) }
+  if not program.invariant_tests.is_empty() { sections.push(invariant_section(program, summaries)) }
   sections += [difference_section(program, order, max_steps), totals_section(program, summaries)]
   if summaries.any(summary => not summary.stranded.is_empty()) {
     sections.push(stranded_section(program, summaries))

@@ -57,7 +57,7 @@ pub spec fn Run.reaches(self, step: Int) -> Bool {
 
 // The condition is true just after the step.
 pub spec fn Run.is_met(self, condition: Int, step: Int) -> Bool {
-  @program.tests.get(condition) is some(formula)
+  @program.condition_tests.get(condition) is some(formula)
     and @stage(step) is some(stage)
     and is_true(formula, stage.machine.monitor.counters.values)
 }
@@ -174,7 +174,10 @@ pub proof fn Run.wait_ends_when_met(self, step: Int) {
 
 proof fn Run.keeps_its_tests(self, step: Int) {
   decreases step
-  claim if @stage(step) is some(stage) { stage.machine.monitor.counters.tests == @program.tests }
+  claim if @stage(step) is some(stage) {
+    stage.machine.monitor.counters.tests == @program.condition_tests
+  }
+
   claim if @stage(step) is some(stage) { identical(stage.machine.monitor.layout, @program.layout) }
 
   if step > 0 { @keeps_its_tests(step - 1) }

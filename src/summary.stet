@@ -118,7 +118,8 @@ pub fn summarize(
   var totals = Totals {}, last_task: Task? = none, first_violation: Violation? = none
   while runner.step() is some(event) {
     invariant run.reaches(runner.machine.steps), run.is_at(runner.machine.steps, runner)
-    invariant runner.machine.monitor.counters.tests == program.tests, runner.machine.steps >= 0
+    invariant runner.machine.monitor.counters.tests == program.condition_tests,
+      runner.machine.steps >= 0
     invariant runner.machine.monitor.discipline == discipline,
       runner.machine.monitor.task_count == program.starts.size
     invariant watch.has_seen(run, runner.machine.steps)

@@ -11,7 +11,7 @@ spec fn lists_reads(lists: [List<Counter>], tests: [Test]) -> Bool {
 }
 
 spec fn holds(program: Program, condition: Int, values: [Int]) -> Bool {
-  program.tests.get(condition) is some(formula) and is_true(formula, values)
+  program.condition_tests.get(condition) is some(formula) and is_true(formula, values)
 }
 
 spec fn Ledger.index(self, task: Int, counter: Counter) -> Condition? {
@@ -98,7 +98,7 @@ proof fn only_its_counters_change_it(run: Run, condition: Condition, step: Int) 
   run.values_follow(step)
   if run.event(step) is some(event)
       and event.action.target(run.program.layout) is some(counter)
-      and run.program.tests.get(condition) is some(formula)
+      and run.program.condition_tests.get(condition) is some(formula)
       and not reads(formula, counter) {
     unread_counter_is_ignored(formula, run.values(step - 1), counter, run.values(step)[counter])
   }
