@@ -13,7 +13,7 @@ pub type Counters {
   pub readonly answers: List<Bool?>,
   changed: BitSet,  // These are the counters that were changed since the last `refresh`.
   pub readonly rechecks_made: Int = 0,
-  pub readonly rechecks_skipped: Int = 0,
+  pub readonly rechecks_saved: Int = 0,
 }
   claim @masks.size == @tests.size, @answers.size == @tests.size
   claim every condition in 0..@tests.size {
@@ -92,7 +92,7 @@ pub fn Counters.refresh(edit self, is_awaited: fn(Condition) -> Bool) {
       @answers[condition] = @tests[condition].evaluate(@values)
       @rechecks_made += 1
     } else {
-      @rechecks_skipped += 1
+      @rechecks_saved += 1
     }
   }
 

@@ -14,7 +14,7 @@ test "only the condition that reads the changed counter is rechecked" {
   var counters = all_zero(130)
   counters.set(changed, 1)
   counters.refresh(_ => true)
-  expect counters.rechecks_made == 1 and counters.rechecks_skipped == 129
+  expect counters.rechecks_made == 1 and counters.rechecks_saved == 129
   expect counters.answers == List<Bool?>.filled_by(130, condition => condition == changed)
 }
 

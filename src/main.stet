@@ -11,7 +11,7 @@ import ./order { UnknownTask, parse_order }
 import ./program { Program, compile }
 import ./report { report }
 import ./search_report { write_search }
-import ./timeline { write_timeline }
+import ./trace { write_trace }
 
 // Runs a monitor program under immediate handoff, signal-and-continue and automatic rechecking, and
 // shows where they differ. With no FILE, it reads standard input.
@@ -57,7 +57,7 @@ fn run(options: Options) {
 
   io.with_stdout(add => {
     if options.search { return write_search(program, add) }
-    if options.trace { write_timeline(program, turns else [], add) }
+    if options.trace { write_trace(program, turns else [], add) }
     add(report(program, turns else []))
   }) catch e {
     fail match e {

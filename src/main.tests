@@ -27,7 +27,7 @@ pub fn traced_as_far_as(source: Str, turns: [Size], max_steps: Size) -> CommandR
   program = compile(source)
   var stdout = ""
   {
-    write_timeline(program, turns, bytes => stdout.add(bytes.utf8_lossy()), max_steps)
+    write_trace(program, turns, bytes => stdout.add(bytes.utf8_lossy()), max_steps)
     stdout.add(report(program, turns, max_steps))
   } catch Overflow(overflow) {
     stderr = "whoruns: {overflow_message(program, overflow)}\n"

@@ -28,7 +28,7 @@ pub data History {
   frames: List<Frame> = [],
   forks: List<Fork> = [],
   rechecks_made: Int = 0,
-  rechecks_skipped: Int = 0,
+  rechecks_saved: Int = 0,
   overflow: Overflow? = none,  // If there's one, it ended the run.
   is_stopped: Bool = false,
 }
@@ -94,7 +94,7 @@ pub fn History.totals(self) -> Totals {
     slept_again: @frames.count(frame => frame.event.action is :woke(_, :slept_again)),
     ran_on: @frames.count(frame => frame.event.action is :woke(_, :ran_on)),
     rechecks_made: @rechecks_made,
-    rechecks_skipped: @rechecks_skipped,
+    rechecks_saved: @rechecks_saved,
   }
 }
 
@@ -305,7 +305,7 @@ fn Model.count_rechecks(edit self) {
     if not @state.naps.any(nap => nap.condition == condition) { continue }
     formula = @sketch.conditions[condition]
     is_affected = @changed.any(operand => names(formula, operand))
-    if is_affected { @history.rechecks_made += 1 } else { @history.rechecks_skipped += 1 }
+    if is_affected { @history.rechecks_made += 1 } else { @history.rechecks_saved += 1 }
   }
 
   @changed.clear()

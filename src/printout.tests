@@ -20,7 +20,7 @@ pub fn with_trace(
   if runs.filter_map(run => run.overflow).min_by(overflow => overflow.step) is some(first) {
     return CommandResult {
       exit_code: 1,
-      stdout: timeline(runs, first.step - 1),
+      stdout: trace_pages(runs, first.step - 1),
       stderr: "whoruns: line {first.line}: `n{first.counter}` overflows 64 bits"
         + " at step {first.step} under {titles[Int(first.discipline)]}\n",
     }
@@ -28,7 +28,7 @@ pub fn with_trace(
 
   step_count = runs.map(run => run.frames.size).max() else 0
   CommandResult {
-    stdout: timeline(runs, step_count)
+    stdout: trace_pages(runs, step_count)
       + "{assumptions(sketch, runs)}\n{broken_invariants(sketch, runs)}"
       + "{difference(runs, step_count)}\n{totals(runs)}"
       + asleep_forever(sketch, runs)
@@ -36,7 +36,7 @@ pub fn with_trace(
   }
 }
 
-fn timeline(runs: [History], step_count: Int) -> Text {
+fn trace_pages(runs: [History], step_count: Int) -> Text {
   rows = List.filled_by(step_count, at => row("{at + 1}", runs, run => {
     event = run.frames.get(at)?.event else return ""
     "{event.line}".pad_start(2) + ": {words(event)}"
@@ -161,7 +161,7 @@ fn totals(runs: [History]) -> Text {
     row("    false, slept again", counts, count => "{count.slept_again}"),
     row("    false, ran on", counts, count => "{count.ran_on}"),
     ["  rechecks made", "-", "-", "{counts[2].rechecks_made}"],
-    ["  rechecks saved by masks", "-", "-", "{counts[2].rechecks_skipped}"],
+    ["  rechecks saved by masks", "-", "-", "{counts[2].rechecks_saved}"],
   ]
 
   for counter in 0..counter_count {

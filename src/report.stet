@@ -182,7 +182,7 @@ fn totals_section(program: Program, summaries: [Summary]) -> Text {
     row(
       "  rechecks saved by masks",
       summaries,
-      summary => recheck_cell(summary, summary.totals.rechecks_skipped),
+      summary => recheck_cell(summary, summary.totals.rechecks_saved),
     ),
   ]
 

@@ -17,7 +17,7 @@ pub data Totals {
   slept_again: Int = 0,
   ran_on: Int = 0,
   rechecks_made: Int = 0,
-  rechecks_skipped: Int = 0,
+  rechecks_saved: Int = 0,
 }
 
 // The tasks that were still asleep on a condition when nothing was left to run.
@@ -146,7 +146,7 @@ pub fn summarize(
   counters = runner.machine.monitor.counters
   totals.steps = runner.machine.steps
   totals.rechecks_made = counters.rechecks_made
-  totals.rechecks_skipped = counters.rechecks_skipped
+  totals.rechecks_saved = counters.rechecks_saved
   is_stopped = runner.is_stopped()
   Summary {
     discipline,

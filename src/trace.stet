@@ -10,7 +10,7 @@ import ./wording { describe }
 // Each page is lined up by itself, so a long run is printed as it goes.
 const steps_per_page = 40
 
-pub fn write_timeline(
+pub fn write_trace(
   program: Program,
   order: [Task],
   add: fn([u8]) fails io.Error,
