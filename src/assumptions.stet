@@ -6,11 +6,11 @@ import ./expression { Counter, Test, is_true, reads, unread_counter_is_ignored }
 import ./machine { Action, Event }
 import ./monitor { Discipline, Task }
 import ./program { Program }
-import ./run { Run }
+import ./run_spec { RunSpec }
 
 // At step `start` a task got past a wait, and at step `end` it assigns a counter that the condition
 // reads. It has assumed the condition all along, though that's now false.
-pub spec fn is_misled(run: Run, condition: Condition, start: Int, end: Int) -> Bool {
+pub spec fn is_misled(run: RunSpec, condition: Condition, start: Int, end: Int) -> Bool {
   run.event(start) is some(wait)
     and run.event(end) is some(assignment)
     and start < end
@@ -27,7 +27,7 @@ spec fn gets_past(action: Action, condition: Int) -> Bool {
 }
 
 // None of the task's steps after `start`, up to and including `end`, ends its assumption.
-spec fn keeps_assuming(run: Run, task: Int, condition: Int, start: Int, end: Int) -> Bool {
+spec fn keeps_assuming(run: RunSpec, task: Int, condition: Int, start: Int, end: Int) -> Bool {
   every step in start + 1..=end {
     not (run.event(step) is some(event)
       and event.task == task
@@ -89,7 +89,7 @@ type Ledger {
 type Holders { unbroken: Map<Task, Event> = Map(), broken: Map<Task, (Event, Event)> = Map() }
 
 // It has been given the run's steps up to this one.
-pub spec fn Assumptions.has_seen(self, run: Run, step: Int) -> Bool {
+pub spec fn Assumptions.has_seen(self, run: RunSpec, step: Int) -> Bool {
   identical(@program, run.program)
     and @values == run.values(step)
     and @ledger.is_indexed(@program)
@@ -145,7 +145,12 @@ fn counters_read(tests: [Test]) -> List<List<Counter>> {
 
 // Takes each step in turn, with the counters as it left them. If it's an assignment by a task
 // that's misled, returns the breach.
-pub fn Assumptions.observe(edit self, event: Event, values: [Int], run: ProofOnly<Run>) -> Breach? {
+pub fn Assumptions.observe(
+  edit self,
+  event: Event,
+  values: [Int],
+  run: ProofOnly<RunSpec>,
+) -> Breach? {
   proved require run.has(event), @has_seen(run, event.step - 1), values == run.values(event.step)
   claim @has_seen(run, event.step), result == breach_at(run, event.step)
 

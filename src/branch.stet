@@ -7,7 +7,7 @@ import ./machine { Event, Machine }
 import ./monitor { Discipline, Monitor, Task, candidates, may_have_turn }
 import ./position { position_of }
 import ./program { Program }
-import ./run { Run }
+import ./run_spec { RunSpec }
 
 // These are in the sequence that they're printed in.
 pub table Trouble   | title: Str {
@@ -19,7 +19,7 @@ pub table Trouble   | title: Str {
 }
 
 // The trouble shows at this step of the run.
-pub spec fn shows_at(run: Run, trouble: Trouble, step: Int) -> Bool {
+pub spec fn shows_at(run: RunSpec, trouble: Trouble, step: Int) -> Bool {
   match trouble {
     :broken_invariant => any broken: Invariant { is_violated(run, broken, step) }
     :broken_assumption => run.event(step)?.action is some(:woke(_, :ran_on))
@@ -33,12 +33,12 @@ pub spec fn shows_at(run: Run, trouble: Trouble, step: Int) -> Bool {
   }
 }
 
-pub spec fn leads_to(run: Run, trouble: Trouble) -> Bool {
+pub spec fn leads_to(run: RunSpec, trouble: Trouble) -> Bool {
   any step: Int { shows_at(run, trouble, step) }
 }
 
 // The run has ended, and some task is asleep on a condition that has this answer.
-spec fn ends_with_sleeper(run: Run, step: Int, answer: Bool) -> Bool {
+spec fn ends_with_sleeper(run: RunSpec, step: Int, answer: Bool) -> Bool {
   run.stage(step)?.machine.monitor is some(end)
     and end.is_idle()
     and any condition, queue in end.sleepers {
@@ -52,7 +52,7 @@ pub data Outcome { status: Status, steps: Int, troubles: List<Trouble> }
 pub type Branch { program: read Program, machine: Machine, assumptions: Assumptions }
 
 // It has taken the run's steps so far.
-spec fn Branch.follows(self, run: Run) -> Bool {
+spec fn Branch.follows(self, run: RunSpec) -> Bool {
   identical(@program, run.program)
     and @machine.steps >= 0
     and run.reaches(@machine.steps)
@@ -62,7 +62,7 @@ spec fn Branch.follows(self, run: Run) -> Bool {
 }
 
 // It has played just the turns that the run's order names.
-pub spec fn Branch.has_played(self, run: Run) -> Bool {
+pub spec fn Branch.has_played(self, run: RunSpec) -> Bool {
   @follows(run)
     and run.stage(@machine.steps)?.names_used == run.order.size
     and @machine.monitor.goes_to_entry()
@@ -73,7 +73,7 @@ pub spec fn Branch.offers(self, task: Task) -> Bool {
 }
 
 pub fn Branch.new(program: Program, discipline: Discipline) -> Branch {
-  spec run = Run { program, discipline, order: [] }
+  spec run = RunSpec { program, discipline, order: [] }
   claim result.has_played(run)
 
   (start, assumed) = (Machine(program, discipline), Assumptions(program))
@@ -92,7 +92,7 @@ pub fn Branch.choices(self) -> List<Task> {
 pub fn Branch.position(self) -> List<u8> { position_of(@machine, @assumptions) }
 
 // Gives the task its turn, and runs until the next would begin. `run` has the turns so far.
-pub fn Branch.play(edit self, task: Task, max_steps: Int, run: ProofOnly<Run>) -> Outcome {
+pub fn Branch.play(edit self, task: Task, max_steps: Int, run: ProofOnly<RunSpec>) -> Outcome {
   proved require @has_played(run), @offers(task)
   spec longer = run.then(task)
   claim if result.status is :goes_on { @has_played(longer) }
@@ -134,7 +134,7 @@ pub fn Branch.play(edit self, task: Task, max_steps: Int, run: ProofOnly<Run>) -
 }
 
 // A step has at most one trouble, since a task that runs on doesn't give up the monitor.
-fn Branch.observe(edit self, event: Event, run: ProofOnly<Run>) -> Trouble? {
+fn Branch.observe(edit self, event: Event, run: ProofOnly<RunSpec>) -> Trouble? {
   proved require identical(@program, run.program), run.has(event)
   proved require @assumptions.has_seen(run, event.step - 1)
   proved require @machine.monitor.counters.values == run.values(event.step)

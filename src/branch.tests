@@ -20,7 +20,7 @@ test "each turn has the plain model's choices and troubles" (
     outcome = branch.play(
       fork.task,
       Int.max_value(),
-      proof_only(Run { program, discipline, order: turns[..at] }),
+      proof_only(RunSpec { program, discipline, order: turns[..at] }),
     )
 
     end = history.forks.get(at + 1)?.step

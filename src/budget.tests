@@ -3,7 +3,7 @@ import sim
 import ./branch { Branch }
 import ./monitor { Discipline, Task }
 import ./program { compile }
-import ./run { Run }
+import ./run_spec { RunSpec }
 
 // Repeats the text, with @ standing for 0, 1, 2 and so on.
 fn times(count: Size, text: Str) -> Text {
@@ -42,7 +42,7 @@ test "a branch of any shape takes no more memory than it's charged" (
 
   var branch = Branch(program, discipline), order = List<Task>()
   for task in 0..program.starts.size {
-    run: ProofOnly<Run> = proof_only(Run { program, discipline, order })
+    run: ProofOnly<RunSpec> = proof_only(RunSpec { program, discipline, order })
     taken = sim.bytes_allocated(() => {
       var next = copy branch
       _ = next.play(task, Int.max_value(), run)

@@ -1,9 +1,9 @@
 // Runs the three disciplines in lockstep, as far as the first step on which they disagree.
 import ./machine { Event }
 import ./monitor { Discipline, Monitor, Task }
-import ./order { Runner, step_limit }
 import ./program { Program }
-import ./run { Run, nothing_follows_the_end }
+import ./run_spec { RunSpec, nothing_follows_the_end }
+import ./runner { Runner, step_limit }
 
 const turns_shown = 3
 
@@ -14,9 +14,9 @@ pub data Difference { step: Int, sides: List<Side> }
 
 // All three disciplines take the same step, or all three runs have ended.
 spec fn agree_at(program: Program, order: [Task], step: Int) -> Bool {
-  handoff = Run { program, order, discipline: :handoff }.event(step)
-  Run { program, order, discipline: :signal_and_continue }.event(step) == handoff
-    and Run { program, order, discipline: :automatic }.event(step) == handoff
+  handoff = RunSpec { program, order, discipline: :handoff }.event(step)
+  RunSpec { program, order, discipline: :signal_and_continue }.event(step) == handoff
+    and RunSpec { program, order, discipline: :automatic }.event(step) == handoff
 }
 
 // Equal steps lead to equal queues, so only the steps have to be compared.
@@ -40,7 +40,8 @@ pub fn first_difference(
   // Each discipline's side has its own step, and its queues and counters just after that step.
   claim if succeeds and result is some(found) {
     found.sides.size == Discipline.all.size and every column, side in found.sides {
-      Run { program, order, discipline: Discipline.all[column] }.stage(found.step) is some(stage)
+      RunSpec { program, order, discipline: Discipline.all[column] }.stage(found.step)
+          is some(stage)
         and side.event == stage.event
         and identical(side.monitor, stage.machine.monitor)
     }
@@ -77,7 +78,7 @@ pub fn first_difference(
         )
       }
 
-      spec run = Run { program, order, discipline: Discipline.all[at] }
+      spec run = RunSpec { program, order, discipline: Discipline.all[at] }
       prove run.is_at(step - 1, runner) and run.reaches(step - 1)
       events[at] = runner.step()
       prove run.is_at(step, runner) and run.event(step) == events[at] by {
@@ -90,13 +91,13 @@ pub fn first_difference(
       prove every later: Int {
         if later > step { agree_at(program, order, later) }
       } by {
-        nothing_follows_the_end(Run { program, order, discipline: :handoff }, step, later)
+        nothing_follows_the_end(RunSpec { program, order, discipline: :handoff }, step, later)
         nothing_follows_the_end(
-          Run { program, order, discipline: :signal_and_continue },
+          RunSpec { program, order, discipline: :signal_and_continue },
           step,
           later,
         )
-        nothing_follows_the_end(Run { program, order, discipline: :automatic }, step, later)
+        nothing_follows_the_end(RunSpec { program, order, discipline: :automatic }, step, later)
       }
 
       return none
@@ -122,7 +123,7 @@ spec fn is_at(
   runner: Runner,
 ) -> Bool {
   discipline = Discipline.all.get(column) else return false
-  run = Run { program, order, discipline }
+  run = RunSpec { program, order, discipline }
   run.is_at(step, runner)
     and run.event(step) == event
     and runner.machine.steps <= step

@@ -2,7 +2,7 @@
 import ./expression { is_true }
 import ./machine { Action, Event }
 import ./program { Program }
-import ./run { Run }
+import ./run_spec { RunSpec }
 
 // An invariant's position in the list of invariants.
 pub type Invariant = Size
@@ -10,7 +10,7 @@ pub type Invariant = Size
 pub data Violation { broken: Invariant, event: Event }
 
 // A task leaves, sleeps or hands over at this step, and the invariant is false just after it.
-pub spec fn is_violated(run: Run, broken: Int, step: Int) -> Bool {
+pub spec fn is_violated(run: RunSpec, broken: Int, step: Int) -> Bool {
   run.event(step) is some(event)
     and event.action is :left | :slept(_) | :woke(_, :slept_again) | :signaled(_, :handed_to(_))
     and run.program.invariant_tests.get(broken) is some(formula)
@@ -19,7 +19,7 @@ pub spec fn is_violated(run: Run, broken: Int, step: Int) -> Bool {
 
 // Of the violations up to step `end`, this is the first, and in a tie the first declared. It's none
 // only if there are none.
-pub spec fn is_first_violation(run: Run, end: Int, found: Violation?) -> Bool {
+pub spec fn is_first_violation(run: RunSpec, end: Int, found: Violation?) -> Bool {
   if found is some(Violation { broken, event })
       and not (run.has(event) and event.step <= end and is_violated(run, broken, event.step)) {
     return false
@@ -41,7 +41,7 @@ pub fn keep_first_violation(
   program: Program,
   event: Event,
   values: [Int],
-  run: ProofOnly<Run>,
+  run: ProofOnly<RunSpec>,
 ) {
   proved require identical(program, run.program), run.has(event), values == run.values(event.step)
   proved require is_first_violation(run, event.step - 1, first)

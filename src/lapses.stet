@@ -10,7 +10,7 @@ import ./layout { Layout }
 import ./machine { Awakening, Event }
 import ./monitor { Task, Turn }
 import ./program { Program }
-import ./run { Run, nothing_follows_the_end }
+import ./run_spec { RunSpec, nothing_follows_the_end }
 
 // An assumption that a signal gave ends when its task wakes. One that a task took past a `wait` can
 // only be broken if it ends in an assignment.
@@ -22,7 +22,7 @@ pub data Lapse { condition: Condition, start: Event, cause: Event, end: Event, e
 
 // The signal at step `start` woke a task that still hasn't run after `step`, when its condition is
 // false.
-pub spec fn is_broken_at(run: Run, start: Int, step: Int) -> Bool {
+pub spec fn is_broken_at(run: RunSpec, start: Int, step: Int) -> Bool {
   run.event(start) is some(signal)
     and signal.action is :signaled(condition, :handed_to(task) | :readied(task))
     and start <= step
@@ -33,7 +33,7 @@ pub spec fn is_broken_at(run: Run, start: Int, step: Int) -> Bool {
 
 // The run has these three steps, and the cause is the first from the start on after which the
 // condition is false. A signal's lapse ends at the woken task's next step.
-pub spec fn is_lapse(run: Run, lapse: Lapse) -> Bool {
+pub spec fn is_lapse(run: RunSpec, lapse: Lapse) -> Bool {
   Lapse { condition, start, cause, end, ending } = lapse
   run.has(start)
     and run.has(cause)
@@ -53,14 +53,14 @@ pub spec type Kind = any_lapse | ran_on
 
 // Of the run's lapses of this kind that have ended by step `last`, this is the first. It's none
 // only if there are none.
-pub spec fn is_first(run: Run, kind: Kind, last: Int, found: Lapse?) -> Bool {
+pub spec fn is_first(run: RunSpec, kind: Kind, last: Int, found: Lapse?) -> Bool {
   if found is some(lapse) and not counts(run, kind, last, lapse) { return false }
   every other: Lapse {
     if counts(run, kind, last, other) { found is some(first) and first.is_no_later_than(other) }
   }
 }
 
-spec fn counts(run: Run, kind: Kind, last: Int, lapse: Lapse) -> Bool {
+spec fn counts(run: RunSpec, kind: Kind, last: Int, lapse: Lapse) -> Bool {
   is_lapse(run, lapse) and lapse.is_of(kind) and lapse.end.step <= last
 }
 
@@ -99,7 +99,7 @@ pub type Watch {
   }
 
 // It has been given the run's steps up to this one.
-pub spec fn Watch.has_seen(self, run: Run, step: Int) -> Bool {
+pub spec fn Watch.has_seen(self, run: RunSpec, step: Int) -> Bool {
   identical(@layout, run.program.layout)
     and @unbroken.size == run.program.condition_tests.size
     and @assumptions.has_seen(run, step)
@@ -118,7 +118,7 @@ pub fn Watch.new(program: Program) -> Watch {
 }
 
 // Takes each step in turn, with the counters as it left them.
-pub fn Watch.observe(edit self, event: Event, counters: Counters, run: ProofOnly<Run>) {
+pub fn Watch.observe(edit self, event: Event, counters: Counters, run: ProofOnly<RunSpec>) {
   proved require run.has(event), @has_seen(run, event.step - 1)
   proved require counters.values == run.values(event.step)
   proved require every condition: Int {

@@ -2,7 +2,7 @@ import ./branch { Branch }
 import ./monitor { Discipline }
 import ./order { parse_order }
 import ./program { Program, compile }
-import ./run { Run }
+import ./run_spec { RunSpec }
 
 fn position_after(program: Program, discipline: Discipline, names: Str) -> List<u8> {
   turns = parse_order(program, names)
@@ -12,7 +12,7 @@ fn position_after(program: Program, discipline: Discipline, names: Str) -> List<
     _ = branch.play(
       task,
       Int.max_value(),
-      proof_only(Run { program, discipline, order: turns[..at] }),
+      proof_only(RunSpec { program, discipline, order: turns[..at] }),
     )
   }
 

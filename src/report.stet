@@ -5,8 +5,8 @@ import ./invariants { Violation }
 import ./lapses { Lapse }
 import ./machine { Event, Overflow }
 import ./monitor { Discipline, Monitor, Task, Turn }
-import ./order { step_limit }
 import ./program { Program }
+import ./runner { step_limit }
 import ./summary { Summary, summarize }
 import ./wording { describe, task_list }
 

@@ -4,7 +4,7 @@ import ./branch { Branch, Trouble, leads_to }
 import ./budget { Budget, Limits }
 import ./monitor { Discipline, Task }
 import ./program { Program }
-import ./run { Run }
+import ./run_spec { RunSpec }
 import ./trail { Link, Trail }
 
 pub data Finding { trouble: Trouble, order: List<Task> }
@@ -17,7 +17,7 @@ data Lead { branch: Branch, turns: Int = 0, link: Size? = none }
 
 spec fn are_real(findings: [Finding], program: Program, discipline: Discipline) -> Bool {
   every finding in findings {
-    leads_to(Run { program, discipline, order: finding.order }, finding.trouble)
+    leads_to(RunSpec { program, discipline, order: finding.order }, finding.trouble)
   }
 }
 
@@ -29,7 +29,7 @@ spec fn are_on_trail(
 ) -> Bool {
   every lead in leads {
     trail.has(lead.link)
-      and lead.branch.has_played(Run { program, discipline, order: trail.order_at(lead.link) })
+      and lead.branch.has_played(RunSpec { program, discipline, order: trail.order_at(lead.link) })
   }
 }
 
@@ -45,7 +45,7 @@ pub fn search(program: Program, discipline: Discipline, limits: Limits = Limits 
   var leads = Deque.of([Lead { branch: Branch(program, discipline) }])
   budget.hold_branch()
   while leads.pop_front() is some(lead) {
-    spec run = Run { program, discipline, order: trail.order_at(lead.link) }
+    spec run = RunSpec { program, discipline, order: trail.order_at(lead.link) }
     for task in lead.branch.choices() {
       invariant are_real(findings, program, discipline)
       invariant are_on_trail(leads.items(), trail, program, discipline)

@@ -6,9 +6,9 @@ import ./invariants { Violation, is_first_violation, keep_first_violation }
 import ./lapses { Lapse, Watch, is_broken_at, is_first }
 import ./machine { Event }
 import ./monitor { Discipline, Monitor, Task }
-import ./order { Runner, step_limit }
 import ./program { Program }
-import ./run { Run }
+import ./run_spec { RunSpec }
+import ./runner { Runner, step_limit }
 
 pub data Totals {
   steps: Int = 0,
@@ -40,7 +40,7 @@ pub fn summarize(
   order: [Task] = [],
   max_steps: Size = step_limit,
 ) -> Summary {
-  spec run = Run { program, discipline, order }
+  spec run = RunSpec { program, discipline, order }
 
   // The lapses that it reports really happened, and are the first among the steps that it took.
   claim if succeeds {

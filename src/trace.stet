@@ -3,8 +3,8 @@ import io
 import unicode
 import ./machine { Event }
 import ./monitor { Discipline, Task }
-import ./order { Runner, step_limit }
 import ./program { Program }
+import ./runner { Runner, step_limit }
 import ./wording { describe }
 
 // Each page is lined up by itself, so a long run is printed as it goes.

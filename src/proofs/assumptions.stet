@@ -59,7 +59,7 @@ spec fn broken_if(is_false: Bool, was: Assumption?, cause: Event) -> Assumption?
 }
 
 // What the task assumes about this counter just after the step.
-spec fn open_assumption(run: Run, task: Int, counter: Counter, step: Int) -> Assumption? {
+spec fn open_assumption(run: RunSpec, task: Int, counter: Counter, step: Int) -> Assumption? {
   if step <= 0 { return none }
   event = try run.event(step)
   if event.task == task
@@ -75,19 +75,19 @@ spec fn open_assumption(run: Run, task: Int, counter: Counter, step: Int) -> Ass
   broken_if(is_false, kept, event)
 }
 
-spec fn false_assumption(run: Run, task: Int, counter: Counter, step: Int) -> Breach? {
+spec fn false_assumption(run: RunSpec, task: Int, counter: Counter, step: Int) -> Breach? {
   Assumption { condition, wait, cause } = try open_assumption(run, task, counter, step)
   if run.is_met(condition, step) { none } else { Breach { condition, wait, cause: try cause } }
 }
 
 // The broken assumption that ends in an assignment at this step.
-pub spec fn breach_at(run: Run, step: Int) -> Breach? {
+pub spec fn breach_at(run: RunSpec, step: Int) -> Breach? {
   event = try run.event(step)
   :assigned(counter, _) = event.action else return none
   false_assumption(run, event.task, counter, step - 1)
 }
 
-proof fn only_its_counters_change_it(run: Run, condition: Condition, step: Int) {
+proof fn only_its_counters_change_it(run: RunSpec, condition: Condition, step: Int) {
   require run.event(step) is not none
   claim if run.is_met(condition, step) != run.is_met(condition, step - 1) {
     run.event(step) is some(event)
@@ -104,7 +104,7 @@ proof fn only_its_counters_change_it(run: Run, condition: Condition, step: Int) 
   }
 }
 
-proof fn open_assumption_is_real(run: Run, task: Task, counter: Counter, step: Int) {
+proof fn open_assumption_is_real(run: RunSpec, task: Task, counter: Counter, step: Int) {
   require run.reaches(step)
   decreases step
   claim if open_assumption(run, task, counter, step)
@@ -135,7 +135,7 @@ proof fn open_assumption_is_real(run: Run, task: Task, counter: Counter, step: I
 }
 
 proof fn assumption_stays_open(
-  run: Run,
+  run: RunSpec,
   wait: Event,
   condition: Condition,
   counter: Counter,
@@ -154,7 +154,7 @@ proof fn assumption_stays_open(
   }
 }
 
-pub proof fn breach_is_real(run: Run, step: Int) {
+pub proof fn breach_is_real(run: RunSpec, step: Int) {
   claim if breach_at(run, step) is some(Breach { condition, wait, cause }) {
     run.has(wait)
       and run.has(cause)
@@ -168,7 +168,7 @@ pub proof fn breach_is_real(run: Run, step: Int) {
   }
 }
 
-pub proof fn breach_is_found(run: Run, condition: Condition, start: Int, end: Int) {
+pub proof fn breach_is_found(run: RunSpec, condition: Condition, start: Int, end: Int) {
   require is_misled(run, condition, start, end)
   claim breach_at(run, end) is some(breach)
     and breach.condition == condition
@@ -181,7 +181,13 @@ pub proof fn breach_is_found(run: Run, condition: Condition, start: Int, end: In
   }
 }
 
-proof fn same_past_same_assumption(run: Run, other: Run, task: Int, counter: Counter, step: Int) {
+proof fn same_past_same_assumption(
+  run: RunSpec,
+  other: RunSpec,
+  task: Int,
+  counter: Counter,
+  step: Int,
+) {
   require run.agrees_with(other, step)
   decreases step
   claim open_assumption(run, task, counter, step) == open_assumption(other, task, counter, step)
@@ -191,7 +197,7 @@ proof fn same_past_same_assumption(run: Run, other: Run, task: Int, counter: Cou
   }
 }
 
-pub proof fn Assumptions.has_seen_both(self, run: Run, other: Run, step: Int) {
+pub proof fn Assumptions.has_seen_both(self, run: RunSpec, other: RunSpec, step: Int) {
   require step >= 0, @has_seen(run, step), run.agrees_with(other, step)
   claim @has_seen(other, step)
 

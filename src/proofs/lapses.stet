@@ -47,7 +47,7 @@ spec fn checked(was: Promise?, start: Int, end: Int, event: Event, counters: Cou
   if is_tested and not is_met(counters, promise.condition()) { broken(was, event) } else { was }
 }
 
-spec fn open_promise(run: Run, task: Int, step: Int) -> Promise? {
+spec fn open_promise(run: RunSpec, task: Int, step: Int) -> Promise? {
   if step <= 0 { return none }
   event = try run.event(step)
   promise = if event.action.promised_turn() is some(turn) and turn.task == task {
@@ -62,7 +62,7 @@ spec fn open_promise(run: Run, task: Int, step: Int) -> Promise? {
 }
 
 // The lapse that ends at this step.
-spec fn settled_lapse(run: Run, step: Int) -> Lapse? {
+spec fn settled_lapse(run: RunSpec, step: Int) -> Lapse? {
   end = try run.event(step)
   :woke(condition, awakening) = end.action else {
     breach = try breach_at(run, step)
@@ -80,7 +80,7 @@ spec fn settled_lapse(run: Run, step: Int) -> Lapse? {
   Lapse { condition, start: promise.signal, cause, end, ending: :woke(awakening) }
 }
 
-spec fn kept_lapse(run: Run, kind: Kind, step: Int) -> Lapse? {
+spec fn kept_lapse(run: RunSpec, kind: Kind, step: Int) -> Lapse? {
   if step <= 0 { return none }
   kept = kept_lapse(run, kind, step - 1)
   lapse = settled_lapse(run, step) else return kept
@@ -88,11 +88,11 @@ spec fn kept_lapse(run: Run, kind: Kind, step: Int) -> Lapse? {
   if is_later or not lapse.is_of(kind) { kept } else { lapse }
 }
 
-spec fn promised_at(run: Run, task: Int, step: Int) -> Int {
+spec fn promised_at(run: RunSpec, task: Int, step: Int) -> Int {
   if open_promise(run, task, step) is some(promise) { promise.signal.step } else { 0 }
 }
 
-proof fn open_promise_is_real(run: Run, task: Task, step: Int) {
+proof fn open_promise_is_real(run: RunSpec, task: Task, step: Int) {
   require run.reaches(step)
   decreases step
   claim if open_promise(run, task, step) is some(promise) {
@@ -119,7 +119,7 @@ proof fn open_promise_is_real(run: Run, task: Task, step: Int) {
 }
 
 // The tasks that have promises are the monitor's woken tasks, oldest promise first.
-proof fn promises_follow_the_queue(run: Run, step: Int) {
+proof fn promises_follow_the_queue(run: RunSpec, step: Int) {
   require run.reaches(step)
   decreases step
 
@@ -171,7 +171,7 @@ proof fn promises_follow_the_queue(run: Run, step: Int) {
 }
 
 // A task that has a promise isn't signaled again. Its next step is to wake, after any older one.
-proof fn oldest_promise_is_next(run: Run, task: Task, step: Int) {
+proof fn oldest_promise_is_next(run: RunSpec, task: Task, step: Int) {
   require step > 0, run.reaches(step)
   claim if run.event(step) is some(event) and open_promise(run, task, step - 1) is some(own) {
     own.signal.step < step and event.action.promised_turn()?.task != task
@@ -190,7 +190,7 @@ proof fn oldest_promise_is_next(run: Run, task: Task, step: Int) {
   promises_follow_the_queue(run, step - 1)
 }
 
-proof fn Watch.is_ready_for(self, run: Run, event: Event) {
+proof fn Watch.is_ready_for(self, run: RunSpec, event: Event) {
   require run.has(event), @has_seen(run, event.step - 1)
   claim if event.action is :woke(condition, _) { @is_next(event.task, condition) }
   claim every task, held in @promises {
@@ -213,7 +213,7 @@ proof fn Watch.is_ready_for(self, run: Run, event: Event) {
   }
 }
 
-proof fn promise_stays_open(run: Run, task: Task, start: Int, step: Int) {
+proof fn promise_stays_open(run: RunSpec, task: Task, start: Int, step: Int) {
   require start <= step, run.reaches(step), run.rests(task, start, step)
   require run.event(start) is some(signal) and signal.action.promised_turn()?.task == task
   decreases step
@@ -225,7 +225,7 @@ proof fn promise_stays_open(run: Run, task: Task, start: Int, step: Int) {
   }
 }
 
-proof fn lapse_is_settled(run: Run, lapse: Lapse) {
+proof fn lapse_is_settled(run: RunSpec, lapse: Lapse) {
   require is_lapse(run, lapse)
   claim settled_lapse(run, lapse.end.step) == lapse
 
@@ -238,7 +238,7 @@ proof fn lapse_is_settled(run: Run, lapse: Lapse) {
   }
 }
 
-proof fn kept_lapse_is_real(run: Run, kind: Kind, step: Int) {
+proof fn kept_lapse_is_real(run: RunSpec, kind: Kind, step: Int) {
   require run.reaches(step)
   decreases step
   claim if kept_lapse(run, kind, step) is some(kept) {
@@ -254,7 +254,7 @@ proof fn kept_lapse_is_real(run: Run, kind: Kind, step: Int) {
   }
 }
 
-proof fn kept_lapse_is_earliest(run: Run, kind: Kind, other: Lapse, step: Int) {
+proof fn kept_lapse_is_earliest(run: RunSpec, kind: Kind, other: Lapse, step: Int) {
   require run.reaches(step), is_lapse(run, other), other.is_of(kind), other.end.step <= step
   decreases step
   claim kept_lapse(run, kind, step) is some(kept) and kept.is_no_later_than(other)
@@ -268,7 +268,7 @@ proof fn kept_lapse_is_earliest(run: Run, kind: Kind, other: Lapse, step: Int) {
 }
 
 // A broken promise is remembered until its task wakes, and from then on a lapse that's as early is.
-proof fn breach_is_remembered(run: Run, task: Task, start: Int, breach: Int, step: Int) {
+proof fn breach_is_remembered(run: RunSpec, task: Task, start: Int, breach: Int, step: Int) {
   require breach <= step, run.reaches(step), is_broken_at(run, start, breach)
   require run.event(start) is some(signal) and signal.action.promised_turn()?.task == task
   decreases step
@@ -284,7 +284,7 @@ proof fn breach_is_remembered(run: Run, task: Task, start: Int, breach: Int, ste
   }
 }
 
-pub proof fn Watch.has_the_first(self, run: Run, kind: Kind, end: Int) {
+pub proof fn Watch.has_the_first(self, run: RunSpec, kind: Kind, end: Int) {
   require run.reaches(end), @has_seen(run, end)
   claim is_first(run, kind, end, if kind is :any_lapse { @first } else { @first_ran_on })
 
@@ -298,7 +298,7 @@ pub proof fn Watch.has_the_first(self, run: Run, kind: Kind, end: Int) {
   }
 }
 
-pub proof fn Watch.has_missed_nothing(self, run: Run, end: Int) {
+pub proof fn Watch.has_missed_nothing(self, run: RunSpec, end: Int) {
   require run.reaches(end), @has_seen(run, end)
   claim every start: Int {
     every step: Int {
@@ -317,7 +317,7 @@ pub proof fn Watch.has_missed_nothing(self, run: Run, end: Int) {
   }
 }
 
-pub proof fn nobody_is_misled_unseen(run: Run, last: Int, first: Lapse?) {
+pub proof fn nobody_is_misled_unseen(run: RunSpec, last: Int, first: Lapse?) {
   require last >= 0, is_first(run, :ran_on, last, first)
   claim every condition: Condition {
     every start: Int {
