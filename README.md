@@ -65,12 +65,12 @@ forever. The exit code is still 0.
 ## What a task assumes
 There are two kinds of assumption. The one that's called first is the one that broke first.
 
-**From a signal until the woken task runs,** it assumes its condition. That's broken if the
-condition is false at any step in between, as it is above.
+**From a signal until the woken task runs,** it assumes its condition. That *promise* is broken if
+the condition is false at any step in between, as it is above.
 
 **Once it's past a `wait` with its condition true,** whether it slept there or not, a task goes on
-assuming it. That lasts until the task leaves, or itself next tests or assigns a counter that the
-condition reads. Any `wait` or `if` that reads such a counter is a test, and an assignment counts
+assuming it. That *belief* lasts until the task leaves, or itself next tests or assigns a counter
+that the condition reads. Any `wait` or `if` that reads such a counter is a test, and an assignment counts
 even if it stores the same value. If it ends in an assignment, and the condition is false just
 before that, the assumption is broken. It stopped being true at the first step since the wait after
 which the condition was false. Here Ann does `wait until filled; go = 1; signal other; items -= 1`,

@@ -1,5 +1,5 @@
 // One branch of the search: a run that's taken a turn at a time, and watched for trouble.
-import ./assumptions { Assumptions, breach_is_real, is_misled }
+import ./beliefs { Beliefs, broken_belief_is_real, is_misled }
 import ./counters { Condition }
 import ./expression { is_true }
 import ./invariants { Invariant, is_violated, violation_at }
@@ -49,7 +49,7 @@ spec fn ends_with_sleeper(run: RunSpec, step: Int, answer: Bool) -> Bool {
 pub type Status = goes_on | ended | cut_short
 pub data Outcome { status: Status, steps: Int, troubles: List<Trouble> }
 
-pub type Branch { program: read Program, machine: Machine, assumptions: Assumptions }
+pub type Branch { program: read Program, machine: Machine, beliefs: Beliefs }
 
 // It has taken the run's steps so far.
 spec fn Branch.follows(self, run: RunSpec) -> Bool {
@@ -58,7 +58,7 @@ spec fn Branch.follows(self, run: RunSpec) -> Bool {
     and run.reaches(@machine.steps)
     and identical(run.stage(@machine.steps)?.machine, @machine)
     and run.names_every_turn(@machine.steps)
-    and @assumptions.has_seen(run, @machine.steps)
+    and @beliefs.has_seen(run, @machine.steps)
 }
 
 // It has played just the turns that the run's order names.
@@ -76,10 +76,10 @@ pub fn Branch.new(program: Program, discipline: Discipline) -> Branch {
   spec run = RunSpec { program, discipline, order: [] }
   claim result.has_played(run)
 
-  (start, assumed) = (Machine(program, discipline), Assumptions(program))
+  (start, beliefs) = (Machine(program, discipline), Beliefs(program))
   prove identical(run.stage(0)?.machine, start)
-  prove assumed.has_seen(run, 0)
-  Branch { program, machine: start, assumptions: assumed }
+  prove beliefs.has_seen(run, 0)
+  Branch { program, machine: start, beliefs }
 }
 
 // The tasks that may have the next turn, in the order that they're declared.
@@ -89,7 +89,7 @@ pub fn Branch.choices(self) -> List<Task> {
   candidates(@machine.monitor.entry).sorted()
 }
 
-pub fn Branch.position(self) -> List<u8> { position_of(@machine, @assumptions) }
+pub fn Branch.position(self) -> List<u8> { position_of(@machine, @beliefs) }
 
 // Gives the task its turn, and runs until the next would begin. `run` has the turns so far.
 pub fn Branch.play(edit self, task: Task, max_steps: Int, run: ProofOnly<RunSpec>) -> Outcome {
@@ -99,7 +99,7 @@ pub fn Branch.play(edit self, task: Task, max_steps: Int, run: ProofOnly<RunSpec
   claim every trouble in result.troubles { leads_to(longer, trouble) }
 
   proof run.keeps_its_past(task, @machine.steps)
-  proof @assumptions.has_seen_both(run, longer, @machine.steps)
+  proof @beliefs.has_seen_both(run, longer, @machine.steps)
   var troubles = List<Trouble>(), steps = 0
   while steps == 0 or not @machine.monitor.is_between_turns() {
     invariant steps >= 0, @follows(longer)
@@ -136,15 +136,15 @@ pub fn Branch.play(edit self, task: Task, max_steps: Int, run: ProofOnly<RunSpec
 // A step has at most one trouble, since a task that runs on doesn't give up the monitor.
 fn Branch.observe(edit self, event: Event, run: ProofOnly<RunSpec>) -> Trouble? {
   proved require identical(@program, run.program), run.has(event)
-  proved require @assumptions.has_seen(run, event.step - 1)
+  proved require @beliefs.has_seen(run, event.step - 1)
   proved require @machine.monitor.counters.values == run.values(event.step)
   claim identical(@program, old @program), identical(@machine, old @machine)
-  claim @assumptions.has_seen(run, event.step)
+  claim @beliefs.has_seen(run, event.step)
   claim if result is some(trouble) { shows_at(run, trouble, event.step) }
 
-  proof breach_is_real(run, event.step)
-  breach = @assumptions.observe(event, @machine.monitor.counters.values, run)
-  if breach is not none or event.action is :woke(_, :ran_on) { return :broken_assumption }
+  proof broken_belief_is_real(run, event.step)
+  broken_belief = @beliefs.observe(event, @machine.monitor.counters.values, run)
+  if broken_belief is not none or event.action is :woke(_, :ran_on) { return :broken_assumption }
   violation = violation_at(@program, event, @machine.monitor.counters.values)
   if violation is none { none } else { :broken_invariant }
 }

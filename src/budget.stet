@@ -33,16 +33,16 @@ const bytes_per_mask_word = 16      // a word of a mask in `Counters`
 
 // The prices of a branch's own memory. They're also the work of copying it.
 const bytes_per_branch = 1000    // a `Branch` whose lists are empty
-const bytes_per_value = 25       // a counter or a tally, in both `Counters` and `Assumptions`
+const bytes_per_value = 25       // a counter or a tally, in both `Counters` and `Beliefs`
 const bytes_per_condition = 200  // its empty queue in `Monitor`, its answer and its `Holders`
 const bytes_per_task = 200       // its `Context`, its `Turn` and its empty map in the `Ledger`
 const bytes_per_repeat = 30      // an item of `Context.rounds_left`
 
 // An entry in `Ledger.latest`, which was measured at up to this much.
-const bytes_per_assumed_term = 120
+const bytes_per_believed_term = 120
 
 // What a task's wait adds to a branch: a `Sleeper`, and its `Event`s in `Holders`. A copy has no
-// spare room, but its turn may then double each queue and map, and break each assumption.
+// spare room, but its turn may then double each queue and map, and break each belief.
 table BranchState | bytes_per_wait: Int {
   copied          | 200
   played          | 500
@@ -159,11 +159,11 @@ fn branch_bytes(program: Program, state: BranchState) -> Int {
 }
 
 // The bytes that a task adds to a branch, by where its code starts. Queues and maps keep their room
-// when they're emptied, so it counts for every condition that it may ever wait on. Its assumption
+// when they're emptied, so it counts for every condition that it may ever wait on. Its belief
 // takes an entry in a map for each counter that the condition reads.
 fn task_bytes(program: Program, state: BranchState) -> Map<Address, Int> {
   wait_bytes = program.condition_tests.map(
-    formula => state.bytes_per_wait + bytes_per_assumed_term * term_count(formula)
+    formula => state.bytes_per_wait + bytes_per_believed_term * term_count(formula)
   )
   var by_start = Map<Address, Int>(), start: Address = 0, awaited = Set<Size>(), loops = 0
   for address, instruction in program.code {

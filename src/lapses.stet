@@ -1,9 +1,12 @@
-// Watches a run for lapses, which are broken assumptions. A signal tells a sleeper that its
-// condition is true, and a lapse is the first step from then until the sleeper runs after which it
-// isn't. There's also one if a task gets past a `wait`, and is then misled by it.
+// Watches a run for lapses, which are broken assumptions of either kind. A signal promises a
+// sleeper that its condition is true, and that promise is broken by the first step from then until
+// the sleeper runs after which it isn't. A task that gets past a `wait` has a belief, and that's
+// broken if the task is misled by it (beliefs.stet).
 part proofs/lapses
 
-import ./assumptions { Assumptions, Breach, breach_at, breach_is_found, breach_is_real, is_misled }
+import ./beliefs {
+  Beliefs, BrokenBelief, broken_belief_at, broken_belief_is_found, broken_belief_is_real, is_misled,
+}
 import ./counters { Condition, Counters }
 import ./expression { is_true }
 import ./layout { Layout }
@@ -12,8 +15,7 @@ import ./monitor { Task, Turn }
 import ./program { Program }
 import ./run_spec { RunSpec, nothing_follows_the_end }
 
-// An assumption that a signal gave ends when its task wakes. One that a task took past a `wait` can
-// only be broken if it ends in an assignment.
+// A promise ends when its task wakes. A belief only makes a lapse if it ends in an assignment.
 pub type Ending = woke(Awakening) | assigned
 
 // The steps at which an assumption began, broke and ended. The cause is the start itself if the
@@ -79,7 +81,7 @@ pub type Watch {
   layout: read Layout,
   promises: List<Promise?>,     // A task has one from when it's signaled until it runs.
   unbroken: List<Deque<Task>>,  // For each condition, these are in the order that they'll run.
-  assumptions: Assumptions,     // These take over once a task is past its wait.
+  beliefs: Beliefs,             // These take over once a task is past its wait.
   pub readonly first: Lapse? = none,
   pub readonly first_ran_on: Lapse? = none,  // The first whose task went on without its condition.
 }
@@ -102,7 +104,7 @@ pub type Watch {
 pub spec fn Watch.has_seen(self, run: RunSpec, step: Int) -> Bool {
   identical(@layout, run.program.layout)
     and @unbroken.size == run.program.condition_tests.size
-    and @assumptions.has_seen(run, step)
+    and @beliefs.has_seen(run, step)
     and @first == kept_lapse(run, :any_lapse, step)
     and @first_ran_on == kept_lapse(run, :ran_on, step)
     and every task, promise in @promises { promise == open_promise(run, task, step) }
@@ -113,7 +115,7 @@ pub fn Watch.new(program: Program) -> Watch {
     layout: program.layout,
     promises: List.filled(program.task_names.size, none),
     unbroken: List.filled(program.condition_tests.size, Deque()),
-    assumptions: Assumptions(program),
+    beliefs: Beliefs(program),
   }
 }
 
@@ -150,7 +152,8 @@ pub fn Watch.observe(edit self, event: Event, counters: Counters, run: ProofOnly
     }
   }
 
-  if @assumptions.observe(event, counters.values, run) is some(Breach { condition, wait, cause }) {
+  if @beliefs.observe(event, counters.values, run)
+      is some(BrokenBelief { condition, wait, cause }) {
     lapse = Lapse { condition, start: wait, cause, end: event, ending: :assigned }
     keep_earlier(edit @first, lapse)
     keep_earlier(edit @first_ran_on, lapse)

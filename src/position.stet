@@ -6,11 +6,11 @@
 // two tasks that share their code can trade places. Between turns the urgent queue is empty, so no
 // broadcast is under way.
 import leb128
-import ./assumptions { Assumptions }
+import ./beliefs { Beliefs }
 import ./machine { Machine }
 import ./monitor { Monitor, Sleeper, Task }
 
-pub fn position_of(machine: Machine, assumptions: Assumptions) -> List<u8> {
+pub fn position_of(machine: Machine, beliefs: Beliefs) -> List<u8> {
   monitor = machine.monitor
   var outside = List<Task>(), woken = List<Task>()
   for turn in monitor.entry {
@@ -21,9 +21,9 @@ pub fn position_of(machine: Machine, assumptions: Assumptions) -> List<u8> {
 
   var position = List<u8>()
   put_numbers(edit position, monitor.counters.values)
-  put_tasks(edit position, outside, machine, assumptions)
-  put_tasks(edit position, woken, machine, assumptions)
-  put_tasks(edit position, sleepers_in_order(monitor), machine, assumptions)
+  put_tasks(edit position, outside, machine, beliefs)
+  put_tasks(edit position, woken, machine, beliefs)
+  put_tasks(edit position, sleepers_in_order(monitor), machine, beliefs)
   position
 }
 
@@ -39,13 +39,13 @@ fn sleepers_in_order(monitor: Monitor) -> List<Task> {
   sleepers.map(sleeper => sleeper.task)
 }
 
-fn put_tasks(edit position: List<u8>, tasks: [Task], machine: Machine, assumptions: Assumptions) {
+fn put_tasks(edit position: List<u8>, tasks: [Task], machine: Machine, beliefs: Beliefs) {
   leb128.put_zigzag(edit position, tasks.size)
   for task in tasks {
     (address, rounds_left) = machine.progress(task)
     leb128.put_zigzag(edit position, address)
     put_numbers(edit position, rounds_left)
-    put_numbers(edit position, assumptions.held_by(task))
+    put_numbers(edit position, beliefs.held_by(task))
   }
 }
 

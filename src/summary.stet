@@ -1,5 +1,5 @@
 // Runs a program to its end or its limit under one discipline, and keeps what the report needs.
-import ./assumptions { is_misled }
+import ./beliefs { is_misled }
 import ./counters { Condition }
 import ./expression
 import ./invariants { Violation, is_first_violation, keep_first_violation }

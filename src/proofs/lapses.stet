@@ -65,11 +65,11 @@ spec fn open_promise(run: RunSpec, task: Int, step: Int) -> Promise? {
 spec fn settled_lapse(run: RunSpec, step: Int) -> Lapse? {
   end = try run.event(step)
   :woke(condition, awakening) = end.action else {
-    breach = try breach_at(run, step)
+    broken_belief = try broken_belief_at(run, step)
     return Lapse {
-      condition: breach.condition,
-      start: breach.wait,
-      cause: breach.cause,
+      condition: broken_belief.condition,
+      start: broken_belief.wait,
+      cause: broken_belief.cause,
       end,
       ending: :assigned,
     }
@@ -230,8 +230,8 @@ proof fn lapse_is_settled(run: RunSpec, lapse: Lapse) {
   claim settled_lapse(run, lapse.end.step) == lapse
 
   if lapse.ending is :assigned {
-    breach_is_found(run, lapse.condition, lapse.start.step, lapse.end.step)
-    breach_is_real(run, lapse.end.step)
+    broken_belief_is_found(run, lapse.condition, lapse.start.step, lapse.end.step)
+    broken_belief_is_real(run, lapse.end.step)
   } else {
     promise_stays_open(run, lapse.end.task, lapse.start.step, lapse.end.step - 1)
     open_promise_is_real(run, lapse.end.task, lapse.end.step - 1)
@@ -248,7 +248,7 @@ proof fn kept_lapse_is_real(run: RunSpec, kind: Kind, step: Int) {
   if step > 0 and run.event(step) is some(event) {
     run.step_is_orderly(step)
     kept_lapse_is_real(run, kind, step - 1)
-    breach_is_real(run, step)
+    broken_belief_is_real(run, step)
     open_promise_is_real(run, event.task, step - 1)
     oldest_promise_is_next(run, event.task, step)
   }
@@ -268,15 +268,21 @@ proof fn kept_lapse_is_earliest(run: RunSpec, kind: Kind, other: Lapse, step: In
 }
 
 // A broken promise is remembered until its task wakes, and from then on a lapse that's as early is.
-proof fn breach_is_remembered(run: RunSpec, task: Task, start: Int, breach: Int, step: Int) {
-  require breach <= step, run.reaches(step), is_broken_at(run, start, breach)
+proof fn broken_promise_is_remembered(
+  run: RunSpec,
+  task: Task,
+  start: Int,
+  broken_at: Int,
+  step: Int,
+) {
+  require broken_at <= step, run.reaches(step), is_broken_at(run, start, broken_at)
   require run.event(start) is some(signal) and signal.action.promised_turn()?.task == task
   decreases step
-  claim (kept_lapse(run, :any_lapse, step) is some(kept) and kept.cause.step <= breach)
-    or (open_promise(run, task, step)?.broken_by is some(cause) and cause.step <= breach)
+  claim (kept_lapse(run, :any_lapse, step) is some(kept) and kept.cause.step <= broken_at)
+    or (open_promise(run, task, step)?.broken_by is some(cause) and cause.step <= broken_at)
 
-  if breach < step {
-    breach_is_remembered(run, task, start, breach, step - 1)
+  if broken_at < step {
+    broken_promise_is_remembered(run, task, start, broken_at, step - 1)
     oldest_promise_is_next(run, task, step)
   } else {
     promise_stays_open(run, task, start, step)
@@ -311,7 +317,7 @@ pub proof fn Watch.has_missed_nothing(self, run: RunSpec, end: Int) {
     if step <= end
         and run.event(start) is some(signal)
         and signal.action.promised_turn() is some(turn) {
-      breach_is_remembered(run, turn.task, start, step, end)
+      broken_promise_is_remembered(run, turn.task, start, step, end)
       promises_follow_the_queue(run, end)
     }
   }
@@ -330,8 +336,8 @@ pub proof fn nobody_is_misled_unseen(run: RunSpec, last: Int, first: Lapse?) {
   } by {
     if end > last { nothing_follows_the_end(run, last, end) }
     run.step_is_orderly(end)
-    breach_is_found(run, condition, start, end)
-    breach_is_real(run, end)
+    broken_belief_is_found(run, condition, start, end)
+    broken_belief_is_real(run, end)
     prove settled_lapse(run, end) is some(settled)
       and is_lapse(run, settled)
       and settled.is_of(:ran_on)

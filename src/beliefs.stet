@@ -1,5 +1,6 @@
-// What tasks go on assuming once they're past a `wait`.
-part proofs/assumptions
+// A belief is what a task goes on assuming once it's past a `wait`. The other kind of assumption is
+// a signal's promise, and lapses.stet watches both.
+part proofs/beliefs
 
 import ./counters { Condition }
 import ./expression { Counter, Test, is_true, reads, unread_counter_is_ignored }
@@ -9,7 +10,7 @@ import ./program { Program }
 import ./run_spec { RunSpec }
 
 // At step `start` a task got past a wait, and at step `end` it assigns a counter that the condition
-// reads. It has assumed the condition all along, though that's now false.
+// reads. It has believed the condition all along, though that's now false.
 pub spec fn is_misled(run: RunSpec, condition: Condition, start: Int, end: Int) -> Bool {
   run.event(start) is some(wait)
     and run.event(end) is some(assignment)
@@ -18,7 +19,7 @@ pub spec fn is_misled(run: RunSpec, condition: Condition, start: Int, end: Int) 
     and assignment.task == wait.task
     and assignment.action is :assigned(counter, _)
     and depends_on(run.program, condition, counter)
-    and keeps_assuming(run, wait.task, condition, start, end - 1)
+    and keeps_believing(run, wait.task, condition, start, end - 1)
     and not run.is_met(condition, end - 1)
 }
 
@@ -26,8 +27,8 @@ spec fn gets_past(action: Action, condition: Int) -> Bool {
   action is :passed(found) | :woke(found, :held) and found == condition
 }
 
-// None of the task's steps after `start`, up to and including `end`, ends its assumption.
-spec fn keeps_assuming(run: RunSpec, task: Int, condition: Int, start: Int, end: Int) -> Bool {
+// None of the task's steps after `start`, up to and including `end`, ends its belief.
+spec fn keeps_believing(run: RunSpec, task: Int, condition: Int, start: Int, end: Int) -> Bool {
   every step in start + 1..=end {
     not (run.event(step) is some(event)
       and event.task == task
@@ -58,9 +59,9 @@ spec fn depends_on(program: Program, condition: Int, counter: Counter) -> Bool {
 }
 
 // A task's wait, and the first step since then after which its condition was false.
-pub data Breach { condition: Condition, wait: Event, cause: Event }
+pub data BrokenBelief { condition: Condition, wait: Event, cause: Event }
 
-pub type Assumptions {
+pub type Beliefs {
   program: read Program,
   condition_reads: Frozen<List<List<Counter>>>,
   choice_reads: Frozen<List<List<Counter>>>,
@@ -77,30 +78,30 @@ pub type Assumptions {
     }
   }
 
-// A wait ends whatever its task assumed about the counters that it reads. So a task has at most one
-// assumption about each counter, and a step only has to look up the counters that it names.
+// A wait ends whatever its task believed about the counters that it reads. So a task has at most
+// one belief about each counter, and a step only has to look up the counters that it names.
 type Ledger {
-  // By task and counter, the last condition that it got past, though it may no longer assume that.
+  // By task and counter, the last condition that it got past, though it may no longer believe it.
   latest: List<Map<Counter, Condition>>,
   holders: List<Holders>,  // Each condition has its own.
 }
 
-// The tasks that assume a condition, each with its wait, and with the cause too once that's broken.
+// The tasks that believe a condition, each with its wait, and the cause too once that's broken.
 type Holders { unbroken: Map<Task, Event> = Map(), broken: Map<Task, (Event, Event)> = Map() }
 
 // It has been given the run's steps up to this one.
-pub spec fn Assumptions.has_seen(self, run: RunSpec, step: Int) -> Bool {
+pub spec fn Beliefs.has_seen(self, run: RunSpec, step: Int) -> Bool {
   identical(@program, run.program)
     and @values == run.values(step)
     and @ledger.is_indexed(@program)
     and every task in 0..@ledger.latest.size {
       every counter: Counter {
-        @ledger.about(task, counter) == open_assumption(run, task, counter, step)
+        @ledger.about(task, counter) == open_belief(run, task, counter, step)
       }
     }
 }
 
-pub fn Assumptions.new(program: Program) -> Assumptions {
+pub fn Beliefs.new(program: Program) -> Beliefs {
   condition_reads = counters_read(program.condition_tests)
   var readers = List.filled(program.layout.initial_values.size, List<Condition>())
   for condition, counters in condition_reads {
@@ -126,7 +127,7 @@ pub fn Assumptions.new(program: Program) -> Assumptions {
     }
   }
 
-  Assumptions {
+  Beliefs {
     program,
     condition_reads: Frozen.of(condition_reads),
     choice_reads: Frozen.of(counters_read(program.choice_tests)),
@@ -144,40 +145,40 @@ fn counters_read(tests: [Test]) -> List<List<Counter>> {
 }
 
 // Takes each step in turn, with the counters as it left them. If it's an assignment by a task
-// that's misled, returns the breach.
-pub fn Assumptions.observe(
+// that's misled, returns the broken belief.
+pub fn Beliefs.observe(
   edit self,
   event: Event,
   values: [Int],
   run: ProofOnly<RunSpec>,
-) -> Breach? {
+) -> BrokenBelief? {
   proved require run.has(event), @has_seen(run, event.step - 1), values == run.values(event.step)
-  claim @has_seen(run, event.step), result == breach_at(run, event.step)
+  claim @has_seen(run, event.step), result == broken_belief_at(run, event.step)
 
   proof run.step_is_orderly(event.step)
   proof run.values_follow(event.step)
-  breach = if event.action is :assigned(counter, _) {
-    proof open_assumption_is_real(run, event.task, counter, event.step - 1)
-    @breach(event.task, counter)
+  broken_belief = if event.action is :assigned(counter, _) {
+    proof open_belief_is_real(run, event.task, counter, event.step - 1)
+    @broken_belief(event.task, counter)
   } else {
     none
   }
 
-  @end_assumptions(event)
+  @end_beliefs(event)
   if event.action.target(@program.layout) is some(counter) {
     @values[counter] = values[counter]
     @check_readers(counter, event)
   }
 
   if event.action is :passed(condition) | :woke(condition, :held) {
-    @ledger.assume(event, condition, @condition_reads[condition])
+    @ledger.believe(event, condition, @condition_reads[condition])
   }
 
-  breach
+  broken_belief
 }
 
-// Lists the conditions that the task assumes, in the order that they're declared.
-pub fn Assumptions.held_by(self, task: Task) -> List<Condition> {
+// Lists the conditions that the task believes, in the order that they're declared.
+pub fn Beliefs.held_by(self, task: Task) -> List<Condition> {
   var held = List<Condition>()
   for _, condition in @ledger.latest[task] {
     holders = @ledger.holders[condition]
@@ -189,14 +190,14 @@ pub fn Assumptions.held_by(self, task: Task) -> List<Condition> {
   held
 }
 
-// Returns the task's assumption about this counter, if that's false now.
-fn Assumptions.breach(self, task: Task, counter: Counter) -> Breach? {
+// Returns the task's belief about this counter, if that's false now.
+fn Beliefs.broken_belief(self, task: Task, counter: Counter) -> BrokenBelief? {
   condition = try @ledger.latest[task].get(counter)
   (wait, cause) = try @ledger.holders[condition].broken.get(task)
-  if @is_met(condition) { none } else { Breach { condition, wait, cause } }
+  if @is_met(condition) { none } else { BrokenBelief { condition, wait, cause } }
 }
 
-fn Assumptions.end_assumptions(edit self, event: Event) {
+fn Beliefs.end_beliefs(edit self, event: Event) {
   proved require @ledger.is_indexed(@program)
   claim identical(@program, old @program), @values == old @values
   claim @ledger.is_indexed(@program), @ledger.latest.size == old @ledger.latest.size
@@ -218,7 +219,7 @@ fn Assumptions.end_assumptions(edit self, event: Event) {
 }
 
 // These are the observer's tests and not the monitor's, so they don't count as rechecks.
-fn Assumptions.check_readers(edit self, counter: Counter, event: Event) {
+fn Beliefs.check_readers(edit self, counter: Counter, event: Event) {
   claim identical(@program, old @program), @values == old @values
   claim identical(@ledger.latest, old @ledger.latest)
   claim every task: Task {
@@ -248,11 +249,11 @@ fn Assumptions.check_readers(edit self, counter: Counter, event: Event) {
   }
 }
 
-fn Assumptions.is_met(self, condition: Condition) -> Bool {
+fn Beliefs.is_met(self, condition: Condition) -> Bool {
   @program.condition_tests[condition].evaluate(@values)
 }
 
-fn Ledger.assume(edit self, wait: Event, condition: Condition, counters: [Counter]) {
+fn Ledger.believe(edit self, wait: Event, condition: Condition, counters: [Counter]) {
   claim @latest.size == old @latest.size
   claim every task: Task {
     every counter: Counter {
@@ -269,7 +270,7 @@ fn Ledger.assume(edit self, wait: Event, condition: Condition, counters: [Counte
     every other: Condition {
       @entry(task, other)
         == if task == wait.task and other == condition {
-          some(Assumption { condition, wait })
+          some(Belief { condition, wait })
         } else {
           (old self).entry(task, other)
         }
@@ -285,7 +286,7 @@ fn Ledger.assume(edit self, wait: Event, condition: Condition, counters: [Counte
   @holders[condition].unbroken[wait.task] = wait
 }
 
-// Ends the task's assumptions about these counters.
+// Ends the task's beliefs about these counters.
 fn Ledger.release(edit self, task: Task, counters: [Counter]) {
   claim identical(@latest, old @latest)
   claim every other: Task {
