@@ -1,4 +1,6 @@
 // Runs a program's tasks through a monitor, one step at a time.
+part step_rules
+
 import ./counters { Condition }
 import ./expression { Counter, is_true, total }
 import ./layout { Layout }
@@ -31,46 +33,10 @@ pub fn Action.target(self, layout: Layout) -> Counter? {
   }
 }
 
-pub spec fn changes_at_most(target: Counter?, was: [Int], now: [Int]) -> Bool {
-  counter = target else return now == was
-  counter < was.size and now.size == was.size and now == was.with_item_at(counter, now[counter])
-}
-
 // The turn that this step promises to a sleeper, if it's a signal that wakes one.
 pub spec fn Action.promised_turn(self) -> Turn? {
   :signaled(condition, :handed_to(task) | :readied(task)) = self else return none
   Turn { task, reason: :woken(condition) }
-}
-
-// How a step changes the tasks that were woken and have yet to run. A signal adds one at the
-// back, and only the one at the front can take a step, which is to wake.
-pub spec fn wakes_in_order(was: [Turn], event: Event, now: [Turn]) -> Bool {
-  if event.action is :woke(condition, _) and was.size > 0 {
-    return was[0] == Turn { task: event.task, reason: :woken(condition) } and now == was[1..]
-  }
-
-  was.count(turn => turn.task == event.task) == 0
-    and now == if event.action.promised_turn() is some(promised) { was + [promised] } else { was }
-}
-
-// How a step changes one condition's queue. A task joins the back by sleeping on that condition,
-// and the one at the front leaves by being woken. Nothing else moves a sleeper.
-spec fn sleeps_in_order(
-  discipline: Discipline,
-  condition: Int,
-  was: [Sleeper],
-  event: Event,
-  now: [Sleeper],
-) -> Bool {
-  match event.action {
-    :slept(named) | :woke(named, :slept_again) if named == condition =>
-      now.size == was.size + 1 and now[..was.size] == was and now[was.size].task == event.task
-    :signaled(named, :handed_to(task) | :readied(task)) if named == condition =>
-      was.size > 0 and was[0].task == task and now == was[1..]
-    :woke(named, _) if named == condition and discipline is :automatic =>
-      was.size > 0 and was[0].task == event.task and now == was[1..]
-    else => now == was
-  }
 }
 
 // An assignment's result didn't fit in a counter.
@@ -105,172 +71,52 @@ pub fn Machine.new(program: Program, discipline: Discipline) -> Machine {
 }
 
 // Takes the next step, or returns none if no task can run. If the step begins a turn, the chosen
-// task has that if it may.
+// task has that if it may. step_rules.stet defines the rules that it obeys.
 pub fn Machine.step(edit self, chosen: Task? = none) -> Event? {
-  claim @monitor.discipline == old @monitor.discipline,
-    @monitor.task_count == old @monitor.task_count
-  claim @monitor.counters.tests == old @monitor.counters.tests
-  claim identical(@monitor.layout, old @monitor.layout)
-
+  spec was = old @monitor
+  claim @monitor.discipline == was.discipline, @monitor.task_count == was.task_count
+  claim @monitor.counters.tests == was.counters.tests, identical(@monitor.layout, was.layout)
   claim if succeeds and result is some(event) { event.step == @steps and @steps == old @steps + 1 }
 
+  // Who may take the step, and which values it may change.
+  claim if succeeds and result is some(event) { was.respects(chosen, event.task) }
+  claim if succeeds and result is some(event) { obeys_lock_rules(was, event, @monitor) }
+  claim if succeeds and result is some(event) { obeys_counter_rules(was, event, @monitor) }
+
+  // How tasks sleep.
+  claim if succeeds and result is some(event) { obeys_wait_rule(event, @monitor) }
+  claim if succeeds and result is some(event) { obeys_sleep_rule(was, event) }
+  claim if succeeds and result is some(event) { obeys_queue_rule(was, event, @monitor) }
+
+  // How they're woken.
+  claim if succeeds and result is some(event) { obeys_signal_rule(was, event) }
+  claim if succeeds and result is some(event) { obeys_wakeup_rule(event, @monitor) }
+  claim if succeeds and result is some(event) { obeys_handoff_rules(was, event, @monitor) }
+  claim if succeeds and result is some(event) { obeys_recheck_rules(was, event) }
+  claim if succeeds and result is some(event) {
+    wakes_in_order(was.woken(), event, @monitor.woken())
+  }
+
   // A run ends exactly when no task can run, so the entry and urgent queues are then empty.
-  claim (succeeds and result is none) == (old @monitor).is_idle()
+  claim (succeeds and result is none) == was.is_idle()
   claim if succeeds and result is none {
     @monitor.is_idle()
       and @steps == old @steps
-      and identical(@monitor.sleepers, old @monitor.sleepers)
-      and @monitor.finished == old @monitor.finished
-  }
-
-  claim if succeeds and result is some(event) { (old @monitor).respects(chosen, event.task) }
-
-  // While a task is active, no other takes a step. While none is, no counter changes.
-  claim if old @monitor.owner is :active(task) {
-    if succeeds { result is some(event) and event.task == task }
-  } else {
-    @monitor.layout.same_counters(old @monitor.counters.values, @monitor.counters.values)
-  }
-
-  // A task only gets the monitor by entering, waking or taking it back, while nobody is active.
-  claim if succeeds and result is some(event) {
-    (event.action is :entered | :woke(_, _) | :returned) == (old @monitor.owner is not :active(_))
-  }
-
-  // It then keeps the monitor until it leaves, sleeps or hands it over.
-  claim if succeeds and result is some(event) {
-    match event.action {
-      :left | :slept(_) | :woke(_, :slept_again) => @monitor.owner is :free
-      :signaled(_, :handed_to(_)) => @monitor.owner is :handed(_)
-      else => @monitor.owner == :active(event.task)
-    }
-  }
-
-  // Only an assignment changes a declared counter, and just as it says.
-  claim if succeeds and result is some(event) {
-    if event.action is :assigned(counter, value) {
-      counter < old @monitor.counters.values.size
-        and @monitor.counters.values == (old @monitor.counters.values).with_item_at(counter, value)
-    } else {
-      @monitor.layout.same_counters(old @monitor.counters.values, @monitor.counters.values)
-    }
-  }
-
-  claim if succeeds and result is some(event) {
-    changes_at_most(
-      event.action.target(@monitor.layout),
-      old @monitor.counters.values,
-      @monitor.counters.values,
-    )
-  }
-
-  // Tasks wake in the order that they were signaled, and none does anything else first.
-  claim if succeeds and result is some(event) {
-    wakes_in_order((old @monitor).woken(), event, @monitor.woken())
+      and @monitor.layout.same_counters(was.counters.values, @monitor.counters.values)
+      and identical(@monitor.sleepers, was.sleepers)
+      and @monitor.finished == was.finished
   }
 
   // A step fails only on an assignment whose exact result doesn't fit in a counter.
   claim if fails {
-    old @monitor.owner is :active(task)
+    was.owner is :active(task)
       and (old @contexts).get(task) is some(context)
       and @program.code.get(context.at)?.operation is some(:assign(_, sum))
-      and not (Int.min_value() <= total(sum, old @monitor.counters.values) <= Int.max_value())
-  }
-
-  // A task gets past a `wait` if its condition is true, and otherwise sleeps.
-  claim if succeeds
-      and result is some(event)
-      and event.action is :passed(condition) | :slept(condition) {
-    @monitor.counters.tests.get(condition) is some(formula)
-      and (event.action is :passed(_)) == is_true(formula, @monitor.counters.values)
-  }
-
-  // A task that's asleep takes no step, unless automatic rechecking wakes it for its own condition.
-  claim every condition, queue in old @monitor.sleepers {
-    if succeeds and result is some(event) and is_among(event.task, queue) {
-      @monitor.discipline is :automatic
-        and event.action is :woke(found, :held)
-        and found == condition
-    }
-  }
-
-  // A task that sleeps is last in the queue of the condition that it waits for.
-  claim if succeeds
-      and result is some(event)
-      and event.action is :slept(condition) | :woke(condition, :slept_again) {
-    @monitor.sleepers[condition].items().last() is some(sleeper) and sleeper.task == event.task
-  }
-
-  // It stays there, in its turn, until it's woken.
-  claim every condition, was in old @monitor.sleepers {
-    if succeeds and result is some(event) {
-      sleeps_in_order(
-        @monitor.discipline,
-        condition,
-        was.items(),
-        event,
-        @monitor.sleepers[condition].items(),
-      )
-    }
-  }
-
-  // Under handoff, a signal never leaves the task that it wakes in a queue.
-  claim if succeeds and result is some(event) and event.action is :signaled(_, outcome) {
-    @monitor.discipline is not :handoff or outcome is :nobody | :handed_to(_)
-  }
-
-  // A signal finds nobody only if nobody sleeps on its condition. Otherwise it wakes the first
-  // sleeper, in the way that the discipline says. That goes for each step of a broadcast too.
-  claim if succeeds and result is some(event) and event.action is :signaled(condition, outcome) {
-    outcome == match ((old @monitor.sleepers)[condition].items().first(), @monitor.discipline) {
-      (none, _) => Signaled.nobody
-      (some(first), :handoff) => :handed_to(first.task)
-      (some(first), :signal_and_continue) => :readied(first.task)
-      (some(_), :automatic) => :ignored
-    }
-  }
-
-  // A signal that hands the monitor over changes no counter, and the next step is the sleeper's.
-  claim if succeeds
-      and result is some(event)
-      and event.action is :signaled(condition, :handed_to(task)) {
-    @monitor.owner == :handed(Turn { task, reason: :woken(condition) })
-      and @monitor.layout.same_counters(old @monitor.counters.values, @monitor.counters.values)
-  }
-
-  claim if old @monitor.owner is :handed(turn) and turn.reason is :woken(condition) {
-    succeeds
-      and result is some(event)
-      and event.task == turn.task
-      and event.action is :woke(found, _)
-      and found == condition
-  }
-
-  // That task runs on with just the values that the signal left, tallies and all.
-  claim if old @monitor.owner is :handed(_) and @monitor.owner is :active(_) {
-    @monitor.counters.values == old @monitor.counters.values
-  }
-
-  // A wakeup is called true exactly when it is, and under automatic rechecking it always is.
-  claim if succeeds and result is some(event) and event.action is :woke(condition, awakening) {
-    condition < @monitor.counters.tests.size
-      and (awakening is :held)
-        == is_true(@monitor.counters.tests[condition], @monitor.counters.values)
-      and (awakening is :held or @monitor.discipline is not :automatic)
-  }
-
-  // Under automatic rechecking, a free monitor goes to a sleeper if any sleeper's condition is
-  // true.
-  claim every condition, queue in old @monitor.sleepers {
-    if old @monitor.discipline is :automatic
-        and old @monitor.owner is :free
-        and queue.size > 0
-        and is_true((old @monitor.counters.tests)[condition], old @monitor.counters.values) {
-      succeeds and result is some(event) and event.action is :woke(_, :held)
-    }
+      and not (Int.min_value() <= total(sum, was.counters.values) <= Int.max_value())
   }
 
   if @monitor.owner is :active(task) {
+    prove every queue in @monitor.sleepers { not is_among(task, queue) }
     line = @program.code[@contexts[task].at].line
     action = @execute(task)
     return @record(task, line, action)
