@@ -244,7 +244,8 @@ fn take_turn(edit entry: Deque<Turn>, chosen: Task?) -> Turn? {
 // Makes the next task active, or returns none if no task can run. If the monitor goes to the entry
 // queue, the chosen task has the turn if it may, and otherwise the one at the front does.
 pub fn Monitor.dispatch(edit self, chosen: Task? = none) -> Turn? {
-  // A task is only let in when nobody is active.
+  // A task is only let in when nobody is active. The `proved require` makes the program's callers
+  // prove that, but it never runs. The plain one also stops a test that gets it wrong.
   require @owner is not :active(_)
   proved require @owner is not :active(_)
   claim if result is some(turn) { @owner == :active(turn.task) } else { @owner is :free }

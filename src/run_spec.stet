@@ -104,6 +104,9 @@ pub spec fn RunSpec.agrees_with(self, other: RunSpec, end: Int) -> Bool {
     and every step in 0..=end { identical(@stage(step), other.stage(step)) }
 }
 
+// This never returns none, but building a machine could panic or loop on a program that `compile`
+// didn't make. With an optional result, a proof reads such a call as none, and so needn't show that
+// it returns.
 fn first_machine(program: Program, discipline: Discipline) -> Machine? {
   Machine(program, discipline)
 }
