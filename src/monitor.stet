@@ -175,6 +175,20 @@ pub fn Monitor.has_eligible_sleeper(self) -> Bool {
   false
 }
 
+// The task at this place was woken, and so was one ahead of it.
+fn is_behind_woken(entry: Deque<Turn>, place: Size) -> Bool {
+  claim result == is_held_back(entry.items(), place)
+
+  if entry[place].reason is not :woken(_) { return false }
+
+  // By stopping at the nearest, it looks at each task just once when it's asked about every place.
+  for ahead in reverse 0..place {
+    if entry[ahead].reason is :woken(_) { return true }
+  }
+
+  false
+}
+
 // Returns the task's place in the entry queue, if it may have the next turn.
 pub fn place_for_turn(entry: Deque<Turn>, task: Task) -> Size? {
   claim (result is not none) == may_have_turn(entry.items(), task)
@@ -182,13 +196,8 @@ pub fn place_for_turn(entry: Deque<Turn>, task: Task) -> Size? {
     entry.items().get(place)?.task == task and not is_held_back(entry.items(), place)
   }
 
-  var is_behind_woken = false
   for place, turn in entry {
-    invariant is_behind_woken == (woken_in(entry.items()[..place]).size > 0)
-
-    is_woken = turn.reason is :woken(_)
-    if turn.task == task and not (is_woken and is_behind_woken) { return place }
-    is_behind_woken = is_behind_woken or is_woken
+    if turn.task == task and not is_behind_woken(entry, place) { return place }
   }
 
   none
@@ -198,18 +207,15 @@ pub fn place_for_turn(entry: Deque<Turn>, task: Task) -> Size? {
 pub fn candidates(entry: Deque<Turn>) -> List<Task> {
   claim every task: Task { result.has(task) == may_have_turn(entry.items(), task) }
 
-  var tasks = List<Task>(), is_behind_woken = false
+  var tasks = List<Task>()
   for place, turn in entry {
-    invariant is_behind_woken == (woken_in(entry.items()[..place]).size > 0)
     invariant every task: Task {
       tasks.has(task) == any ahead in 0..place {
         entry.items()[ahead].task == task and not is_held_back(entry.items(), ahead)
       }
     }
 
-    is_woken = turn.reason is :woken(_)
-    if not (is_woken and is_behind_woken) { tasks.push(turn.task) }
-    is_behind_woken = is_behind_woken or is_woken
+    if not is_behind_woken(entry, place) { tasks.push(turn.task) }
   }
 
   tasks
