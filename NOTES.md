@@ -61,7 +61,7 @@ Rules 1 to 10 hold in every order of turns.
 ### Broken assumptions
 - A signal wakes a sleeper even if its condition is false. That's reported as an assumption that was
   already false.
-- A signal's assumption is broken even if its condition is true again when the task wakes, and only
+- A signal's promise is broken even if its condition is true again when the task wakes, and only
   then is it called harmless. A task that goes back to sleep has used up its signal, and may never
   get another.
 - If no task runs on the first broken assumption, the first that a task does run on is shown too.
