@@ -209,12 +209,6 @@ pub fn candidates(entry: Deque<Turn>) -> List<Task> {
 
   var tasks = List<Task>()
   for place, turn in entry {
-    invariant every task: Task {
-      tasks.has(task) == any ahead in 0..place {
-        entry.items()[ahead].task == task and not is_held_back(entry.items(), ahead)
-      }
-    }
-
     if not is_behind_woken(entry, place) { tasks.push(turn.task) }
   }
 

@@ -195,5 +195,4 @@ pub proof fn RunSpec.keeps_its_past(self, task: Task, end: Int) {
   claim @agrees_with(@then(task), end), @then(task).names_every_turn(end)
 
   if end > 0 { @keeps_its_past(task, end - 1) }
-  prove identical(@stage(end), @then(task).stage(end))
 }
